@@ -1,0 +1,15 @@
+# Notes
+
+## Open questions about the spec
+- **Is a later stage's sample size for each chosen group, or for the whole survey?** It's taken to be for each group, so 4, 2 and 5 mean four districts, two schools in each, and five pupils in each school.
+- **How is a sample shared among strata?** In proportion to their total sizes, but every stratum gets at least one unit, since its members would otherwise have no chance.
+- **What if a group has fewer units than the sample size?** All of them are taken, and the shortfall isn't made up elsewhere, since that would make one group's chances depend on which others were chosen.
+- **May a unit have a size of 0, or a group have nothing in it?** Both are refused, since either could silently leave people out of every total.
+
+## Rules that must always hold
+1. No unit is picked twice.
+2. The chance that's reported for a record is its real chance of being picked, and is exactly the product of its stage chances.
+3. Everybody has some chance, and no chance is above 1. A unit that's too large is taken with certainty, and the others in its stratum have chances in proportion to their sizes.
+4. I get as many units as I asked for from each list, or all of them if there are fewer.
+5. Averaged over every possible sample, the estimated total is the true total.
+6. A list or a measurement that would spoil the estimate is refused, and whether a list is refused doesn't depend on luck.

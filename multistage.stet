@@ -1,0 +1,3 @@
+// Draws multistage survey samples, and estimates totals from them.
+
+pub module
