@@ -1,3 +1,7 @@
 // Draws multistage survey samples, and estimates totals from them.
 
 pub module
+
+import ./src/fraction
+
+pub type Fraction = fraction.Fraction

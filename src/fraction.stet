@@ -1,0 +1,70 @@
+// Exact fractions, for chances and weights.
+
+import big { Nat }
+
+// A fraction above 0, in lowest terms. Its parts can be of any size, since a product of only two
+// stage chances may already be too long for an Int.
+pub type Fraction { pub readonly numerator: Nat, pub readonly denominator: Nat }
+  where not numerator.is_zero() and not denominator.is_zero()
+
+pub Fraction is Equal
+
+pub Fraction is Shown {
+  fn text(self) -> Text {
+    if @denominator == Nat.from_u64(1) { "{@numerator}" } else { "{@numerator}/{@denominator}" }
+  }
+}
+
+// Whether this fraction has the value `numerator / denominator`.
+pub spec fn Fraction.has_value(self, numerator: Int, denominator: Int) -> Bool {
+  @numerator.value() * denominator == numerator * @denominator.value()
+}
+
+pub fn Fraction.new(numerator: Int, denominator: Int) -> Fraction {
+  require numerator > 0, denominator > 0
+  claim result.has_value(numerator, denominator)
+
+  reduced(Nat.from_u64(u64(numerator)), Nat.from_u64(u64(denominator)))
+}
+
+pub fn Fraction.times(self, other: Fraction) -> Fraction {
+  claim result.has_value(
+    @numerator.value() * other.numerator.value(),
+    @denominator.value() * other.denominator.value(),
+  )
+
+  reduced(@numerator.mul(other.numerator), @denominator.mul(other.denominator))
+}
+
+pub fn Fraction.reciprocal(self) -> Fraction {
+  claim result.numerator == @denominator and result.denominator == @numerator
+
+  Fraction { numerator: @denominator, denominator: @numerator }
+}
+
+pub fn Fraction.is_one(self) -> Bool { @numerator == @denominator }
+
+// Returns the nearest F64, or infinity if the fraction is too large for one.
+pub fn Fraction.to_float(self) -> F64 {
+  @numerator.to_integer().divide_to_float(@denominator.to_integer()) else F64.infinity()
+}
+
+fn reduced(numerator: Nat, denominator: Nat) -> Fraction {
+  require not numerator.is_zero(), not denominator.is_zero()
+  claim result.has_value(numerator.value(), denominator.value())
+
+  common = numerator.gcd(denominator)
+  Fraction {
+    numerator: divide_exactly(numerator, common),
+    denominator: divide_exactly(denominator, common),
+  }
+}
+
+// The library's gcd is only tested, so this checks that it gave a divisor.
+fn divide_exactly(number: Nat, divisor: Nat) -> Nat {
+  claim result.value() * divisor.value() == number.value()
+
+  division = number.div_rem(divisor) else panic("a common divisor isn't 0")
+  if not division.remainder.is_zero() { panic("a common divisor leaves no remainder") }
+  division.quotient
+}

@@ -1,0 +1,26 @@
+type Part = Int where 1 <= it <= 1_000_000
+
+expect "{Fraction(6, 8)}" == "3/4"
+expect "{Fraction(6, 8).reciprocal()}" == "4/3"
+expect "{Fraction(12, 4)}" == "3"
+expect Fraction(7, 7).is_one() and not Fraction(6, 7).is_one()
+expect Fraction(1, 3).to_float() == 1.0 / 3.0
+
+test "a product is exact and in lowest terms" (a: Part, b: Part, c: Part, d: Part) {
+  product = Fraction(a, b).times(Fraction(c, d))
+  common = (a * c).gcd(b * d)
+  expect "{product.numerator}" == "{a * c / common}"
+  expect "{product.denominator}" == "{b * d / common}"
+}
+
+test "a product may outgrow an Int" {
+  tiny = Fraction(1, Int.max_value())
+  expect "{tiny.times(tiny)}" == "1/85070591730234615847396907784232501249"
+  expect tiny.times(tiny).times(tiny.reciprocal()) == tiny
+}
+
+test "a fraction that's too large for a float becomes infinity" {
+  var huge = Fraction(1, 1)
+  for _ in 0..17 { huge = huge.times(Fraction(Int.max_value(), 1)) }
+  expect huge.to_float() == F64.infinity()
+}
