@@ -1,0 +1,92 @@
+// What the user supplies, which is a hierarchy and its stages, and the check that they make sense.
+
+// A group, such as a district or a school, or a member, such as a pupil.
+pub data Unit {
+  // No two units in one list may have the same name.
+  name: Text,
+
+  // The chances in a stratum are in proportion to this, which has to be at least 1. It's only
+  // compared with the other sizes in the same list, so it needn't be the total of the parts' sizes.
+  size: Int = 1,
+
+  // The units in a list that have the same stratum are sampled apart from the others.
+  stratum: Text = "",
+
+  // The list that the next stage picks from. The last stage ignores it.
+  parts: List<Unit> = [],
+}
+
+pub data Stage {
+  // How many units to pick from each list that this stage reaches. A shorter list is taken whole.
+  sample_size: Int,
+
+  // How many of those each stratum gets, however small its size, if it has that many units.
+  minimum_per_stratum: Int = 1,
+}
+
+pub fn Stage.new(sample_size: Int, minimum_per_stratum: Int = 1) -> Stage {
+  Stage { sample_size, minimum_per_stratum }
+}
+
+// Stages are numbered from 1. A path is the names that lead to a unit, and is empty for the top
+// list.
+pub type DesignError =
+  | no_stages
+  | stage_below_one(stage: Int)
+  | empty_list(path: List<Text>)
+  | size_below_one(path: List<Text>)
+  | sizes_too_large(path: List<Text>)
+  | repeated_name(path: List<Text>)
+  | sample_too_small(path: List<Text>, needed: Int)
+
+pub DesignError is Shown {
+  fn text(self) -> Text {
+    match self {
+      :no_stages => "a sample needs at least one stage"
+      :stage_below_one(stage) => "stage {stage} needs a sample size and a minimum of at least 1"
+      :empty_list(path) => "{describe(path)} has no units to pick from"
+      :size_below_one(path) => "{describe(path)} needs a size of at least 1 to have any chance"
+      :sizes_too_large(path) => "the sizes in {describe(path)} add up to more than an Int can hold"
+      :repeated_name(path) => "{describe(path)} is listed twice"
+      :sample_too_small(path, needed) =>
+        "the strata in {describe(path)} need a sample size of at least {needed}"
+    }
+  }
+}
+
+pub fn describe(path: [Text]) -> Text {
+  if path.is_empty() { "the top list" } else { path.join(" / ") }
+}
+
+// Checks every list, and not just those that a draw happens to reach. Otherwise a user would try
+// seeds until one worked, and the reported chances would no longer be the real ones.
+pub fn check(units: [Unit], stages: [Stage]) fails DesignError {
+  if stages.is_empty() { fail :no_stages }
+  for i, stage in stages {
+    if stage.sample_size < 1 or stage.minimum_per_stratum < 1 { fail :stage_below_one(i + 1) }
+  }
+
+  check_from([], units, stages)
+}
+
+fn check_from(path: [Text], units: [Unit], stages: [Stage]) fails DesignError {
+  check_list(path, units, stages[0])
+  if stages.size == 1 { return }
+  for unit in units { check_from(path + [unit.name], unit.parts, stages[1..]) }
+}
+
+fn check_list(path: [Text], units: [Unit], stage: Stage) fails DesignError {
+  if units.is_empty() { fail :empty_list(path) }
+
+  var names = Set<Str>(), counts = Map<Str, Int>(), total = 0
+  for unit in units {
+    if names.has(unit.name) { fail :repeated_name(path + [unit.name]) }
+    if unit.size < 1 { fail :size_below_one(path + [unit.name]) }
+    total = total.checked_add(unit.size) else fail :sizes_too_large(path)
+    names.add(unit.name)
+    counts.increment(unit.stratum)
+  }
+
+  needed = counts.values().sum(count => min(count, stage.minimum_per_stratum))
+  if stage.sample_size < needed { fail :sample_too_small(path, needed) }
+}
