@@ -1,0 +1,52 @@
+// A chosen member, with the steps that led to it.
+
+import ./fraction { Fraction }
+
+// The unit that one stage picked, and the chance that it had once its group had been picked.
+pub data Step { name: Text, stratum: Text, size: Int, chance: Fraction }
+  where size >= 1 and chance.numerator.compare(chance.denominator) <= 0
+
+// There's a step for each stage, and `chance` is the chance of being in the sample.
+pub type Record { pub readonly steps: List<Step>, pub readonly chance: Fraction }
+  where steps.size >= 1
+  // The inclusion chance is exactly the product of the stage chances.
+  claim @chance.has_value(numerators(@steps), denominators(@steps))
+
+pub Record is Equal
+
+pub spec fn numerators(steps: [Step]) -> Int {
+  last = steps.last() else return 1
+  numerators(steps[..steps.size - 1]) * last.chance.numerator.value()
+}
+
+pub spec fn denominators(steps: [Step]) -> Int {
+  last = steps.last() else return 1
+  denominators(steps[..steps.size - 1]) * last.chance.denominator.value()
+}
+
+pub fn from_steps(take steps: List<Step>) -> Record {
+  require steps.size >= 1
+  claim result.steps == old steps
+
+  var chance = Fraction(1, 1)
+  for i, step in steps {
+    invariant chance.has_value(numerators(steps[..i]), denominators(steps[..i]))
+
+    chance = chance.times(step.chance)
+  }
+
+  Record { steps, chance }
+}
+
+// Returns how many members this record stands for, which is 1 over its chance.
+pub fn Record.weight(self) -> Fraction {
+  claim result.has_value(denominators(@steps), numerators(@steps))
+
+  @chance.reciprocal()
+}
+
+// Returns the member's own name, which another group may use too.
+pub fn Record.name(self) -> Str { @steps[@steps.size - 1].name }
+
+// Returns the names from the top list down to the member, which no other record has.
+pub fn Record.path(self) -> List<Text> { @steps.map(step => step.name) }

@@ -1,0 +1,98 @@
+import multistage { Fraction, Sample, Stage, Unit, draw, draw_with }
+import ./helpers { TinySurvey, every_outcome, group, member_paths }
+
+fn districts() -> List<Unit> {
+  [
+    Unit { name: "City", size: 90, parts: [group("Ash", 2, 2), group("Elm", 1, 3)] },
+    Unit { name: "Hill", size: 1, parts: [group("Oak", 5, 4)] },
+    Unit { name: "Vale", size: 2, parts: [group("Fir", 1, 1), group("Yew", 1, 3)] },
+  ]
+}
+
+fn lines(sample: Sample) -> List<Text> {
+  sample.records.map(record => {
+    factors = record.steps.map(step => "{step.chance}").join(" * ")
+    "{record.path().join(" ")}: {factors} = {record.chance}, weight {record.weight()}"
+  })
+}
+
+test "three stages, worked by hand" {
+  sample = draw_with(districts(), [Stage(2), Stage(1), Stage(2)], n => n - 1)
+  expect lines(sample) == [
+    "City Elm 1: 1 * 1/3 * 2/3 = 2/9, weight 9/2",
+    "City Elm 2: 1 * 1/3 * 2/3 = 2/9, weight 9/2",
+    "Vale Yew 1: 2/3 * 1/2 * 2/3 = 2/9, weight 9/2",
+    "Vale Yew 2: 2/3 * 1/2 * 2/3 = 2/9, weight 9/2",
+  ]
+}
+
+test "with fewer stages than levels, the records are groups" {
+  sample = draw_with(districts(), [Stage(2), Stage(1)], _ => 0)
+  expect sample.records.map(record => "{record.name()} {record.chance}") == ["Ash 2/3", "Oak 1/3"]
+}
+
+test "sizes that count the members give everybody the same weight" (seed: Int) {
+  schools = [group("Ash", 10, 10), group("Elm", 25, 25), group("Oak", 30, 30), group("Yew", 35, 35)]
+  sample = draw(schools, [Stage(2), Stage(4)], seed)
+  expect sample.records.map(record => "{record.weight()}") == List.filled(8, "25/2")
+}
+
+test "a seed repeats its sample, and other seeds give others" {
+  schools = [group("Ash", 1, 100), group("Elm", 1, 100)]
+  stages = [Stage(1), Stage(1)]
+  expect draw(schools, stages, 7) == draw(schools, stages, 7)
+  expect Set.of(List.filled_by(4000, seed => draw(schools, stages, seed).records[0].path())).size
+    == 200
+}
+
+test "a fault is refused whatever the seed, even in a group that's unlikely to be picked" (
+  seed: Int,
+) {
+  schools = [group("Ash", 1_000_000, 5), group("Elm", 1, 0)]
+  expect draw(schools, [Stage(1), Stage(1)], seed) fails :empty_list(["Elm"])
+}
+
+test "a chance stays exact when it outgrows an Int" {
+  most = Int.max_value()
+  pupils = [Unit { name: "Ann" }, Unit { name: "Bo", size: most - 1 }]
+  schools = [Unit { name: "Ash", parts: pupils }, group("Elm", most - 1, 1)]
+  record = draw_with(schools, [Stage(1), Stage(1)], _ => 0).records[0]
+  expect "{record.weight()}" == "85070591730234615847396907784232501249"
+}
+
+// An exact total of probabilities, which keeps its own arithmetic apart from the package's.
+data Tally { numerator: Int = 0, denominator: Int = 1 }
+
+fn Tally.add(edit self, fraction: Fraction) {
+  numerator = Int(fraction.numerator.to_u64() else panic("these fractions are short"))
+  denominator = Int(fraction.denominator.to_u64() else panic("these fractions are short"))
+  top = @numerator * denominator + numerator * @denominator
+  bottom = @denominator * denominator
+  @numerator = top / top.gcd(bottom)
+  @denominator = bottom / top.gcd(bottom)
+}
+
+// Whether every member turns up, never twice in a sample, and exactly as often as its record says.
+fn chances_are_real(units: [Unit], stages: [Stage]) -> Bool {
+  outcomes = every_outcome(units, stages)
+  var real = Map<List<Text>, Tally>()
+  for outcome in outcomes {
+    paths = outcome.sample.records.map(record => record.path())
+    if Set.of(paths).size < paths.size { return false }
+    for path in paths { real.get_or_insert(path, Tally {}).add(outcome.probability) }
+  }
+
+  Set.of(real.keys()) == Set.of(member_paths(units, stages.size))
+    and outcomes.all(outcome => outcome.sample.records.all(record => {
+      tally = real.get(record.path()) else return false
+      record.chance == Fraction(tally.numerator, tally.denominator)
+    }))
+}
+
+expect chances_are_real(districts(), [Stage(2), Stage(1), Stage(2)])
+
+test "over every possible draw, each member's reported chance is its real one" (
+  survey: TinySurvey,
+) {
+  expect chances_are_real(survey.units(), survey.stages())
+}

@@ -1,0 +1,62 @@
+import multistage { Fraction, Sample, Stage, Unit }
+
+// A group of members of size 1, who are named 0, 1 and so on.
+pub fn group(name: Str, size: Int, members: Size, stratum: Str = "") -> Unit {
+  Unit { name, size, stratum, parts: List.filled_by(members, i => Unit { name: "{i}" }) }
+}
+
+// One way in which a draw can go, and how likely that is.
+pub data Outcome { sample: Sample, probability: Fraction }
+
+// Draws from every possible series of random starts, turning them over as an odometer does.
+pub fn every_outcome(units: [Unit], stages: [Stage]) -> List<Outcome> {
+  var outcomes = List<Outcome>(), starts = List<Int>()
+  loop {
+    var ranges = List<Int>(), probability = Fraction(1, 1)
+    sample = multistage.draw_with(units, stages, n => {
+      if starts.size == ranges.size { starts.push(0) }
+      ranges.push(n)
+      probability = probability.times(Fraction(1, n))
+      starts[ranges.size - 1]
+    })
+
+    outcomes.push(Outcome { sample, probability })
+    while starts.last() is some(start) and start + 1 == ranges[starts.size - 1] { _ = starts.pop() }
+    if starts.is_empty() { return outcomes }
+    starts[starts.size - 1] += 1
+  }
+}
+
+pub fn member_paths(units: [Unit], stages: Int) -> List<List<Text>> {
+  if stages == 0 { return [[]] }
+  units.flat_map(unit => member_paths(unit.parts, stages - 1).map(path => [unit.name] + path))
+}
+
+// A two-stage survey that's small enough to draw in every possible way.
+pub type TinySize = Int where 1 <= it <= 4
+pub type TinyCount = Int where 1 <= it <= 3
+pub data TinyUnit { size: TinySize, is_rural: Bool }
+pub data TinyGroup { unit: TinyUnit, members: List<TinyUnit> } where 1 <= members.size <= 3
+
+pub data TinySurvey { groups: List<TinyGroup>, first: TinyCount, second: TinyCount }
+  where 1 <= groups.size <= 4
+
+fn TinyUnit.named(self, number: Int, take parts: List<Unit>) -> Unit {
+  Unit { name: "{number}", size: @size, stratum: if @is_rural { "rural" } else { "urban" }, parts }
+}
+
+pub fn TinySurvey.units(self) -> List<Unit> {
+  List.filled_by(@groups.size, i => {
+    members = @groups[i].members
+    @groups[i].unit.named(i, List.filled_by(members.size, j => members[j].named(j, [])))
+  })
+}
+
+// A stage picks at least two if it has a list with both strata.
+pub fn TinySurvey.stages(self) -> List<Stage> {
+  first = strata_in(@groups.map(group => group.unit))
+  second = @groups.map(group => strata_in(group.members)).max() else panic("there's a group")
+  [Stage(max(@first, first)), Stage(max(@second, second))]
+}
+
+fn strata_in(units: [TinyUnit]) -> Int { Set.of(units.map(unit => unit.is_rural)).size }
