@@ -4,6 +4,7 @@ pub module
 
 import random
 import ./src/design
+import ./src/estimate
 import ./src/fraction
 import ./src/record
 import ./src/sample
@@ -15,6 +16,8 @@ pub type Sample = sample.Sample
 pub type Record = record.Record
 pub type Step = record.Step
 pub type Fraction = fraction.Fraction
+pub type Estimate = estimate.Estimate
+pub type EstimateError = estimate.EstimateError
 
 // Picks from `units` at the first stage, from the parts of each unit that was picked at the second,
 // and so on. The same seed gives the same sample. Choose it at random and draw once, since the

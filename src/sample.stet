@@ -1,6 +1,7 @@
 // Draws a sample, one stage below another.
 
 import ./design { DesignError, Stage, Unit }
+import ./estimate { Estimate, EstimateError }
 import ./record { Record, Step }
 import ./stage { pick_from_list }
 
@@ -8,6 +9,13 @@ import ./stage { pick_from_list }
 pub type Sample { pub readonly records: List<Record> }
 
 pub Sample is Equal
+
+// Estimates what the measurements of all the members in the hierarchy would add up to. `measure` is
+// called once for each record, in order, and returns none if it has no measurement. For the total
+// of a subgroup, return 0 for the records outside it.
+pub fn Sample.estimate_total(self, measure: fn(Record) -> F64?) -> Estimate fails EstimateError {
+  estimate.total(@records, measure)
+}
 
 pub fn draw(units: [Unit], stages: [Stage], start_below: fn(Int) -> Int) -> Sample
     fails DesignError {

@@ -1,0 +1,35 @@
+// Turns the records' measurements into an estimate for the whole population.
+
+import math
+import ./design { describe }
+import ./record { Record }
+
+pub data Estimate { total: F64 }
+
+// A path is that of the record at fault.
+pub type EstimateError = unmeasured(path: List<Text>) | not_finite(path: List<Text>) | too_large
+
+pub EstimateError is Shown {
+  fn text(self) -> Text {
+    match self {
+      :unmeasured(path) => "{describe(path)} has no measurement"
+      :not_finite(path) => "the measurement of {describe(path)} isn't a finite number"
+      :too_large => "the estimate is too large for a float"
+    }
+  }
+}
+
+// This is the Horvitz-Thompson estimate: the sum of each measurement times its record's weight.
+pub fn total(records: [Record], measure: fn(Record) -> F64?) -> Estimate fails EstimateError {
+  var weighted = List<F64>()
+  for record in records {
+    // Leaving a record out, or counting it as 0, would silently lower the total.
+    measurement = measure(record) else fail :unmeasured(record.path())
+    if not measurement.is_finite() { fail :not_finite(record.path()) }
+    weighted.push(measurement * record.weight().to_float())
+  }
+
+  total = math.exact_sum(weighted)
+  if not total.is_finite() { fail :too_large }
+  Estimate { total }
+}

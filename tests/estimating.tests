@@ -1,0 +1,61 @@
+import multistage { Sample, Stage, Unit, draw, draw_with }
+import random
+import ./helpers { TinySurvey, every_outcome, group, member_paths }
+
+fn is_close(a: F64, b: F64) -> Bool { (a - b).abs() <= 1e-9 * max(1.0, b.abs()) }
+
+// Pupils 0 and 2 of Ash have a weight of 8, and pupils 0 and 3 of Oak have one of 4.
+fn two_schools() -> Sample {
+  schools = [group("Ash", 1, 4), group("Elm", 1, 5), group("Oak", 3, 6), group("Yew", 3, 7)]
+  draw_with(schools, [Stage(2), Stage(2)], _ => 0)
+}
+
+test "a total is the sum of the weighted measurements, which may come in any order" {
+  books = Map<List<Text>, F64>.of_pairs([
+    (["Oak", "3"], 7.0),
+    (["Ash", "0"], 1.0),
+    (["Oak", "0"], 5.0),
+    (["Ash", "2"], -3.5),
+  ])
+
+  expect two_schools().estimate_total(record => books.get(record.path())).total == 28.0
+}
+
+test "a missing or broken measurement is refused" {
+  sample = two_schools()
+  expect sample.estimate_total(record => if record.name() == "3" {
+    none
+  } else {
+    1.0
+  }) fails :unmeasured(["Oak", "3"])
+
+  broken = each(0.0 / 0.0, F64.infinity(), -F64.infinity())
+  expect sample.estimate_total(record => if record.name() == "2" {
+    broken
+  } else {
+    1.0
+  }) fails :not_finite(["Ash", "2"])
+
+  expect sample.estimate_total(_ => F64.max_value()) fails :too_large
+}
+
+test "large measurements that cancel don't swallow a small one" {
+  values = [1e100, 1.0, -1e100]
+  census = draw(group("", 1, 3).parts, [Stage(3)], 0)
+  expect census.estimate_total(record => values[try record.name().to_int()]).total == 1.0
+}
+
+test "over every possible draw, the estimates average to the true total" (
+  survey: TinySurvey,
+  seed: Int,
+) {
+  var rng = random.new(seed)
+  values = Map.of(member_paths(survey.units(), 2), path => (path, F64(rng.between(-50, 100))))
+  var mean = 0.0
+  for outcome in every_outcome(survey.units(), survey.stages()) {
+    estimate = outcome.sample.estimate_total(record => values.get(record.path()))
+    mean += estimate.total * outcome.probability.to_float()
+  }
+
+  expect is_close(mean, values.values().sum())
+}
