@@ -3,8 +3,10 @@
 import math
 import ./design { describe }
 import ./record { Record }
+import ./variance { Weighted }
 
-pub data Estimate { total: F64 }
+// The standard error is approximate, and is none if the sample has nothing to compare.
+pub data Estimate { total: F64, standard_error: F64? }
 
 // A path is that of the record at fault.
 pub type EstimateError = unmeasured(path: List<Text>) | not_finite(path: List<Text>) | too_large
@@ -14,22 +16,26 @@ pub EstimateError is Shown {
     match self {
       :unmeasured(path) => "{describe(path)} has no measurement"
       :not_finite(path) => "the measurement of {describe(path)} isn't a finite number"
-      :too_large => "the estimate is too large for a float"
+      :too_large => "the estimate or its variance is too large for a float"
     }
   }
 }
 
 // This is the Horvitz-Thompson estimate: the sum of each measurement times its record's weight.
 pub fn total(records: [Record], measure: fn(Record) -> F64?) -> Estimate fails EstimateError {
-  var weighted = List<F64>()
+  var weighted = List<Weighted>()
   for record in records {
     // Leaving a record out, or counting it as 0, would silently lower the total.
     measurement = measure(record) else fail :unmeasured(record.path())
     if not measurement.is_finite() { fail :not_finite(record.path()) }
-    weighted.push(measurement * record.weight().to_float())
+    weighted.push(Weighted { steps: record.steps, value: measurement * record.weight().to_float() })
   }
 
-  total = math.exact_sum(weighted)
-  if not total.is_finite() { fail :too_large }
-  Estimate { total }
+  total = math.exact_sum(weighted.map(record => record.value))
+  standard_error = variance.of_list(weighted).map(squared => squared.sqrt())
+  if not total.is_finite() or (standard_error is some(error) and not error.is_finite()) {
+    fail :too_large
+  }
+
+  Estimate { total, standard_error }
 }

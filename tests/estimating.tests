@@ -1,8 +1,6 @@
 import multistage { Sample, Stage, Unit, draw, draw_with }
 import random
-import ./helpers { TinySurvey, every_outcome, group, member_paths }
-
-fn is_close(a: F64, b: F64) -> Bool { (a - b).abs() <= 1e-9 * max(1.0, b.abs()) }
+import ./helpers { TinySurvey, every_outcome, group, is_close, member_paths }
 
 // Pupils 0 and 2 of Ash have a weight of 8, and pupils 0 and 3 of Oak have one of 4.
 fn two_schools() -> Sample {

@@ -1,5 +1,7 @@
 import multistage { Fraction, Sample, Stage, Unit }
 
+pub fn is_close(a: F64, b: F64) -> Bool { (a - b).abs() <= 1e-9 * max(1.0, b.abs()) }
+
 // A group of members of size 1, who are named 0, 1 and so on.
 pub fn group(name: Str, size: Int, members: Size, stratum: Str = "") -> Unit {
   Unit { name, size, stratum, parts: List.filled_by(members, i => Unit { name: "{i}" }) }

@@ -1,0 +1,129 @@
+import math
+import multistage { Sample, Stage, Unit, draw, draw_with }
+import random
+import ./helpers { TinySurvey, group, is_close }
+
+// The measurements are in the order of the records.
+fn has_variance(sample: Sample, measurements: [F64], expected: F64) -> Bool {
+  by_path = Map.of_pairs(
+    List.filled_by(measurements.size, i => (sample.records[i].path(), measurements[i]))
+  )
+  estimate = sample.estimate_total(record => by_path.get(record.path()))
+  estimate.standard_error is some(error) and is_close(error * error, expected)
+}
+
+fn from_first_starts(units: [Unit], stages: [Stage]) -> Sample { draw_with(units, stages, _ => 0) }
+
+// The textbook's formula is N² (1 - n/N) s² / n.
+test "one stage with equal chances has the textbook's variance" {
+  sample = from_first_starts(group("", 1, 10).parts, [Stage(4)])
+  expect has_variance(sample, [1.0, 3.0, 5.0, 11.0], 100.0 * 0.6 * (56.0 / 3.0) / 4.0)
+}
+
+// The schools' estimated totals are 12 and 42, and their pupils' variances are 2 and 8.
+test "two stages with equal chances have the textbook's variance" {
+  schools = List.filled_by(5, i => group("{i}", 1, 6))
+  between = 25.0 * (1.0 - 2.0 / 5.0) * 450.0 / 2.0
+  within = 5.0 / 2.0 * 36.0 * (1.0 - 2.0 / 6.0) * (2.0 + 8.0) / 2.0
+  expect has_variance(
+    from_first_starts(schools, [Stage(2), Stage(2)]),
+    [1.0, 3.0, 5.0, 9.0],
+    between + within,
+  )
+}
+
+test "each stratum adds its own variance, however far apart their means are" {
+  units = List.filled_by(8, i => Unit { name: "{i}", stratum: "{i % 2}" })
+  expect has_variance(from_first_starts(units, [Stage(4)]), [1.0, 100.0, 3.0, 104.0], 8.0 + 32.0)
+}
+
+// The chances are 1/5 and 3/5, so the weighted measurements are 10 and 20.
+test "a likelier unit adds less, and a certain one adds nothing" {
+  units = [10, 20, 30, 40, 1000].map(size => Unit { name: "{size}", size })
+  sample = from_first_starts(units, [Stage(3)])
+  expect has_variance(sample, [2.0, 12.0, 999.0], 2.0 * (0.8 * 25.0 + 0.4 * 25.0))
+}
+
+test "a certain group adds the variance of the sample inside it" {
+  sample = from_first_starts([group("Ash", 1, 4), group("Elm", 9, 4)], [Stage(2), Stage(2)])
+  expect has_variance(sample, [1.0, 3.0, 100.0, 104.0], 8.0 + 32.0)
+}
+
+// The weighted measurements are 6 and 18.
+test "with one member from each group, the groups' spread covers both stages" {
+  schools = List.filled_by(3, i => group("{i}", 1, 4))
+  expect has_variance(from_first_starts(schools, [Stage(2), Stage(1)]), [1.0, 3.0], 144.0)
+}
+
+test "a sample from one group of several has a total, but no standard error" {
+  sample = from_first_starts([group("Ash", 1, 4), group("Elm", 1, 4)], [Stage(1), Stage(3)])
+  estimate = sample.estimate_total(_ => 1.0)
+  expect is_close(estimate.total, 8.0) and estimate.standard_error is none
+}
+
+test "a variance that's too large for a float is refused" {
+  sample = from_first_starts(group("", 1, 4).parts, [Stage(2)])
+  expect sample.estimate_total(record => if record.name() == "0" {
+    1e200
+  } else {
+    0.0
+  }) fails :too_large
+}
+
+test "a census has no error" (survey: TinySurvey, seed: Int) {
+  var rng = random.new(seed)
+  census = draw(survey.units(), [Stage(4), Stage(3)], seed)
+  expect census.estimate_total(_ => rng.normal()).standard_error == 0.0
+}
+
+// Makes 30 districts in three regions, with these stages in mind. The first district is large
+// enough to be certain. A pupil is named by their measurement, which depends on the district and
+// school.
+fn population(edit rng: random.Rng) -> List<Unit> {
+  List.filled_by(30, district => {
+    district_mean = 500 + 20 * (district % 3) + rng.below(100)
+    schools = List.filled_by(if district == 0 { 40 } else { rng.between(3, 8) }, school => {
+      mean = district_mean + rng.below(200)
+      values = Set.of(List.filled_by(rng.between(8, 16), _ => mean + rng.below(300))).keys()
+      Unit {
+        name: "{school}",
+        size: values.size,
+        parts: values.map(value => Unit { name: "{value}" }),
+      }
+    })
+
+    size = schools.sum(school => school.size) + rng.below(6)
+    Unit { name: "{district}", size, stratum: "{district % 3}", parts: schools }
+  })
+}
+
+fn shuffle_all(edit units: List<Unit>, edit rng: random.Rng) {
+  rng.shuffle(edit units)
+  for edit unit in units { shuffle_all(edit unit.parts, edit rng) }
+}
+
+// Returns the mean reported variance divided by the real one, over many draws from shuffled lists.
+fn reported_over_real(stages: [Stage]) -> F64 {
+  var rng = random.new(1)
+  var districts = population(edit rng), totals = List<F64>(), reported = 0.0
+  for seed in 0..2000 {
+    shuffle_all(edit districts, edit rng)
+    estimate = draw(districts, stages, seed).estimate_total(record => record.name().to_float())
+    totals.push(estimate.total)
+    reported += (estimate.standard_error else panic("there are several districts")).powi(2)
+  }
+
+  mean = math.sum(totals) / F64(totals.size)
+  reported / math.sum_of(totals, total => (total - mean).powi(2))
+}
+
+// With 2,000 draws, the real variance is itself only known to about 3%.
+test "over many draws, the reported variance is within a tenth of the real one" {
+  set_time_limit(120s)
+  stages = each(
+    [Stage(12), Stage(2), Stage(4)],
+    [Stage(24), Stage(3), Stage(2)],
+    [Stage(12), Stage(2), Stage(1)],
+  )
+  expect 0.9 < reported_over_real(stages) < 1.1
+}
