@@ -13,3 +13,10 @@
 4. I get as many units as I asked for from each list, or all of them if there are fewer.
 5. Averaged over every possible sample, the estimated total is the true total.
 6. A list or a measurement that would spoil the estimate is refused, and whether a list is refused doesn't depend on luck.
+
+## Other rules
+- A stratum belongs to its list, so the same label in two lists names two strata.
+- Shares are rounded by Webster's method, and a tie goes to the stratum that's listed first. A stratum that's full passes the rest of its share to the others.
+- Units are selected in the order given, and each stratum has a random start of its own.
+- The sizes in one list have to add up to no more than the largest Int.
+- An estimate whose total or variance overflows a float is refused.

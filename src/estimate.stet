@@ -5,7 +5,7 @@ import ./design { describe }
 import ./record { Record }
 import ./variance { Weighted }
 
-// The standard error is approximate, and is none if the sample has nothing to compare.
+// The standard error is approximate, and can only be none if the first stage picked one unit.
 pub data Estimate { total: F64, standard_error: F64? }
 
 // A path is that of the record at fault.

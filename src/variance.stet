@@ -16,14 +16,14 @@ type Subtotal { step: read Step, total: F64, within: F64? }
 // Returns the variance of the total of the records from one list, or none if it can't be told.
 pub fn of_list(records: [Weighted]) -> F64? {
   units = records.chunks_by(record => record.steps[0].name[..]).map(subtotal)
+  pooled = variance_per_size(units)
   var variance = 0.0
   for _, peers in units.group_by(unit => (unit.step.stratum[..], unit.step.chance.is_one())) {
     count = F64(peers.size)
     mean = math.sum_of(peers, unit => unit.total) / count
     for unit in peers {
-      is_alone = peers.size == 1 or unit.step.chance.is_one()
-      spread: F64? = if is_alone {
-        none
+      spread: F64? = if peers.size == 1 or unit.step.chance.is_one() {
+        pooled.map(per_size => per_size * unit.size_represented().powi(2))
       } else {
         (unit.total - mean).powi(2) * count / (count - 1.0)
       }
@@ -34,6 +34,17 @@ pub fn of_list(records: [Weighted]) -> F64? {
 
   variance
 }
+
+// A unit that has no peers in its stratum is taken to vary as much, for its size, as all the chosen
+// units in its list do. For equal strata with one unit each, that's the collapsed strata estimate.
+fn variance_per_size(units: [Subtotal]) -> F64? {
+  if units.size == 1 { return none }
+  ratios = units.map(unit => unit.total / unit.size_represented())
+  mean = math.sum(ratios) / F64(ratios.size)
+  math.sum_of(ratios, ratio => (ratio - mean).powi(2)) / F64(ratios.size - 1)
+}
+
+fn Subtotal.size_represented(self) -> F64 { F64(@step.size) / @step.chance.to_float() }
 
 fn subtotal(records: [Weighted]) -> Subtotal {
   steps = records[0].steps

@@ -55,6 +55,39 @@ test "with one member from each group, the groups' spread covers both stages" {
   expect has_variance(from_first_starts(schools, [Stage(2), Stage(1)]), [1.0, 3.0], 144.0)
 }
 
+// The weighted measurements are 3, 6 and 18, whose variance is 63.
+test "strata with one unit each are collapsed" {
+  units = List.filled_by(9, i => Unit { name: "{i}", stratum: "{i % 3}" })
+  expect has_variance(from_first_starts(units, [Stage(3)]), [1.0, 2.0, 6.0], 2.0 / 3.0 * 3.0 * 63.0)
+}
+
+// The measurements for each unit of size are 1 and 3, and the strata's sizes are 20 and 2.
+test "collapsed strata are compared by size" {
+  units = [("a", 10), ("b", 10), ("c", 1), ("d", 1)].map(((name, size)) => Unit {
+    name,
+    size,
+    stratum: "{size}",
+  })
+
+  expect has_variance(from_first_starts(units, [Stage(2)]), [10.0, 3.0], 0.5 * 2.0 * (400.0 + 4.0))
+}
+
+// The groups' estimated totals are 4 and 12.
+test "certain groups with one member each are compared with each other" {
+  sample = from_first_starts([group("Ash", 4, 4), group("Elm", 4, 4)], [Stage(2), Stage(1)])
+  expect has_variance(sample, [1.0, 3.0], 64.0)
+}
+
+test "there's a standard error whenever the first stage picks two or more" (
+  survey: TinySurvey,
+  seed: Int,
+) {
+  var rng = random.new(seed)
+  sample = draw(survey.units(), survey.stages(), seed)
+  groups = Set.of(sample.records.map(record => record.steps[0].name))
+  expect groups.size == 1 or sample.estimate_total(_ => rng.normal()).standard_error is not none
+}
+
 test "a sample from one group of several has a total, but no standard error" {
   sample = from_first_starts([group("Ash", 1, 4), group("Elm", 1, 4)], [Stage(1), Stage(3)])
   estimate = sample.estimate_total(_ => 1.0)
@@ -126,4 +159,16 @@ test "over many draws, the reported variance is within a tenth of the real one" 
     [Stage(12), Stage(2), Stage(1)],
   )
   expect 0.9 < reported_over_real(stages) < 1.1
+}
+
+// A borrowed spread is too low where a stratum varies more than its neighbors, and too high where
+// their means differ. Twelve populations like this one gave ratios from 0.86 to 1.44.
+test "with lone units, the reported variance is still near the real one" {
+  set_time_limit(120s)
+  stages = each(
+    [Stage(3), Stage(2), Stage(4)],
+    [Stage(12), Stage(1), Stage(4)],
+    [Stage(30), Stage(1), Stage(1)],
+  )
+  expect 0.85 < reported_over_real(stages) < 1.45
 }
