@@ -20,3 +20,4 @@
 - Units are selected in the order given, and each stratum has a random start of its own.
 - The sizes in one list have to add up to no more than the largest Int.
 - An estimate whose total or variance overflows a float is refused.
+- A saved sample is refused if it repeats a record, splits a group's records or disagrees with itself about a group. Records that were deleted from it by hand aren't noticed, and lower its totals.

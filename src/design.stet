@@ -1,5 +1,7 @@
 // What the user supplies, which is a hierarchy and its stages, and the check that they make sense.
 
+import json { Json }
+
 // A group, such as a district or a school, or a member, such as a pupil.
 pub data Unit {
   // No two units in one list may have the same name.
@@ -15,6 +17,8 @@ pub data Unit {
   // The list that the next stage picks from. The last stage ignores it.
   parts: List<Unit> = [],
 }
+
+pub Unit is Json
 
 pub data Stage {
   // How many units to pick from each list that this stage reaches. A shorter list is taken whole.

@@ -9,9 +9,20 @@ pub type Fraction { pub readonly numerator: Nat, pub readonly denominator: Nat }
 
 pub Fraction is Equal
 
-pub Fraction is Shown {
+// A fraction is written as "3/40", or as "3" if it's whole.
+pub Fraction is Shown, FromText {
+  misfit = "must be a fraction above 0"
+
   fn text(self) -> Text {
     if @denominator == Nat.from_u64(1) { "{@numerator}" } else { "{@numerator}/{@denominator}" }
+  }
+
+  fn read(text: Str) -> Fraction? {
+    (top, bottom) = text.cut('/')
+    numerator = try Nat.parse_decimal(top)
+    denominator = try Nat.parse_decimal(bottom else "1")
+    if numerator.is_zero() or denominator.is_zero() { return none }
+    reduced(numerator, denominator)
   }
 }
 

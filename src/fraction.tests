@@ -24,3 +24,10 @@ test "a fraction that's too large for a float becomes infinity" {
   for _ in 0..17 { huge = huge.times(Fraction(Int.max_value(), 1)) }
   expect huge.to_float() == F64.infinity()
 }
+
+test "a fraction reads back from its text" (a: Part, b: Part) {
+  expect Fraction.read("{Fraction(a, b)}") == Fraction(a, b)
+  expect Fraction.read("{a}/{b}") == Fraction(a, b)
+}
+
+expect Fraction.read(each("", "0", "0/2", "1/0", "1/", "/2", "-1/2", "1/2/3", "0.5")) is none

@@ -1,5 +1,6 @@
 // Draws a sample, one stage below another.
 
+import json { Json }
 import ./design { DesignError, Stage, Unit }
 import ./estimate { Estimate, EstimateError }
 import ./record { Record, Step }
@@ -9,6 +10,21 @@ import ./stage { pick_from_list }
 pub type Sample { pub readonly records: List<Record> }
 
 pub Sample is Equal
+
+// A sample is saved as the steps of each record, and the chances are multiplied again when it's
+// read.
+pub Sample is StandIn {
+  rejection = "must list a sample's records once each, in their order, with a step for each stage"
+
+  fn stand_in(self) -> List<List<Step>> { @records.map(record => record.steps) }
+
+  fn from_stand_in(take trails: List<List<Step>>) -> Sample? {
+    if not is_hierarchy(trails) { return none }
+    Sample { records: trails.map(steps => record.from_steps(steps)) }
+  }
+}
+
+pub Sample is Json
 
 // Estimates what the measurements of all the members in the hierarchy would add up to. `measure` is
 // called once for each record, in order, and returns none if it has no measurement. For the total
@@ -43,4 +59,33 @@ fn draw_below(
       draw_below(steps, unit.parts, stages[1..], start_below, edit records)
     }
   }
+}
+
+// Whether these could be the steps of a draw's records. A standard error relies on each unit's
+// records being together, and on their agreeing about that unit.
+fn is_hierarchy(trails: [List<Step>]) -> Bool {
+  stages = trails.first()?.size else return false
+  if stages == 0 or trails.any(steps => steps.size != stages) { return false }
+
+  // These are the names that have been seen in each of the lists that lead to the current record.
+  var seen = trails[0].map(step => Set.of([step.name]))
+  for i in 1..trails.size {
+    steps = trails[i]
+    fork = first_difference(trails[i - 1], steps) else return false
+    if seen[fork].has(steps[fork].name) { return false }
+    for stage in fork..stages {
+      if stage > fork { seen[stage].clear() }
+      seen[stage].add(steps[stage].name)
+    }
+  }
+
+  true
+}
+
+fn first_difference(a: [Step], b: [Step]) -> Int? {
+  for i, step in a {
+    if step != b[i] { return i }
+  }
+
+  none
 }

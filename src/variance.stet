@@ -15,6 +15,7 @@ type Subtotal { step: read Step, total: F64, within: F64? }
 
 // Returns the variance of the total of the records from one list, or none if it can't be told.
 pub fn of_list(records: [Weighted]) -> F64? {
+  // allow(may-not-terminate): each level of the recursion drops a step from every record.
   units = records.chunks_by(record => record.steps[0].name[..]).map(subtotal)
   pooled = variance_per_size(units)
   var variance = 0.0

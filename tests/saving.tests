@@ -1,0 +1,57 @@
+import json
+import multistage { Sample, Stage, Unit, draw, draw_with }
+import ./helpers { TinySurvey, group }
+
+test "a sample is saved as each record's steps" {
+  sample = draw_with(
+    [group("Ash", 1, 3, "town"), group("Elm", 3, 1, "town")],
+    [Stage(1), Stage(1)],
+    _ => 0,
+  )
+  ash = `{"name":"Ash","stratum":"town","size":1,"chance":"1/4"}`
+  pupil = `{"name":"0","stratum":"","size":1,"chance":"1/3"}`
+  expect json.encode(sample) == "[[{ash},{pupil}]]"
+}
+
+test "a sample reads back as it was" (survey: TinySurvey, seed: Int) {
+  sample = draw(survey.units(), survey.stages(), seed)
+  expect json.decode<Sample>(json.encode(sample)) == sample
+}
+
+// Reads records that are written as in "a1 a2 b1", where each letter or digit names a unit.
+fn is_readable(records: Str) -> Bool {
+  trails = records.words().map(word => word.char_list().map(name => step("{name}")).join(","))
+  json.try_decode<Sample>("[{trails.map(steps => "[{steps}]").join(",")}]") is not none
+}
+
+fn step(name: Str, size: Int = 1, chance: Str = "1/2") -> Text {
+  "\{\"name\":\"{name}\",\"stratum\":\"\",\"size\":{size},\"chance\":\"{chance}\"}"
+}
+
+test is_readable {
+  "a1 a2 b1 b2" => true
+  "ax1 ay1 bx1" => true
+  ""            => false
+  "a1 a1"       => false
+  "a1 a2 a1"    => false
+  "a1 b1 a2"    => false
+  "ax1 ay1 ax2" => false
+  "a1 b"        => false
+}
+
+test "a step that no draw could make is refused" {
+  expect json.try_decode<Sample>("[[{step("a", 1, "1")}]]") is not none
+  bad = each("", step("a", 0), step("a", 1, "0"), step("a", 1, "3/2"))
+  expect json.try_decode<Sample>("[[{bad}]]") is none
+}
+
+test "records that disagree about their group are refused" {
+  other = each(step("a", 2), step("a", 1, "1/3"))
+  expect json.try_decode<Sample>("[[{step("a")},{step("1")}],[{other},{step("2")}]]") is none
+}
+
+test "a hierarchy can be read from JSON" {
+  units =
+    json.decode<List<Unit>>(`[{"name":"Ash","size":9,"stratum":"town","parts":[{"name":"0"}]}]`)
+  expect units == [group("Ash", 9, 1, "town")]
+}
