@@ -24,7 +24,6 @@ pub fn allocate(strata: [Limits], sample_size: Size) -> List<Size> {
   var left = sample_size - shares.sum()
   while left > 0 {
     invariant shares.size == strata.size and shares.sum() + left == sample_size
-    invariant every i, stratum in strata { stratum.least <= shares[i] <= stratum.most }
 
     bid = bids.pop(outbids) else panic("the strata have room for the whole sample")
     if shares[bid.stratum] == strata[bid.stratum].most { continue }

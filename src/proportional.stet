@@ -36,6 +36,7 @@ pub fn scale_for(sizes: [Measure], sample_size: Int) -> Scale {
   var scale = Scale { rate: sample_size, whole: sizes.sum(size => Int(size)) }
   proof first_pass(sizes, sample_size)
   loop {
+    // The chances rise toward the sample size, and never overshoot it.
     invariant total_parts(sizes, scale.rate, scale.whole) <= sample_size * scale.whole
     invariant certain_count(sizes, scale.rate, scale.whole) >= sample_size - scale.rate
     invariant if certain_count(sizes, scale.rate, scale.whole) == sample_size - scale.rate {

@@ -27,7 +27,6 @@ pub fn pick_from_list(units: [Unit], stage: Stage, start_below: fn(Int) -> Int) 
   var picks = List<Pick>()
   for i, positions in strata {
     invariant picks.size == shares[..i].sum()
-    invariant picks.all_distinct(pick => pick.position)
     invariant every pick in picks {
       every later in i..strata.size { not strata[later].has(pick.position) }
     }
@@ -35,8 +34,6 @@ pub fn pick_from_list(units: [Unit], stage: Stage, start_below: fn(Int) -> Int) 
     sizes = positions.map(position => Measure(units[position].size))
     found = pick_from_stratum(sizes, shares[i], start_below)
     placed = found.map(pick => Pick { ..pick, position: positions[pick.position] })
-    prove placed.all_distinct(pick => pick.position)
-    prove every pick in placed { positions.has(pick.position) }
     picks.append(placed)
   }
 

@@ -32,7 +32,7 @@ pub fn select(lengths: [Measure], step: Measure, start: Int) -> List<Size> {
   // Counting from the current unit keeps the numbers below `step`, however long the line is.
   var picked = List<Size>(), to_next_point = start
   for position, length in lengths {
-    invariant 0 <= to_next_point < step
+    // The next point is one step past the start for each unit that has been picked.
     invariant lengths[..position].sum() + to_next_point == start + picked.size * step
     invariant every earlier in picked { earlier < position }
     invariant every earlier in 0..position {

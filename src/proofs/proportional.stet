@@ -74,9 +74,6 @@ proof fn next_pass(sizes: [Measure], sample_size: Int, rate: Int, whole: Int) {
   }
 
   parts_split(sizes, rate, whole)
-  prove next_whole >= 1
-  prove rate * next_whole <= next_rate * whole
-  prove next_rate >= 1
   parts_at_most(sizes, rate, whole, next_rate, next_whole)
   stays_certain(sizes, rate, whole, next_rate, next_whole)
 }

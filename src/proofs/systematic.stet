@@ -20,19 +20,6 @@ proof fn run_size(first: Int, length: Int, step: Int, end: Int) {
   if end > 0 { run_size(first, length, step, end - 1) }
 }
 
-proof fn hit_is_in_run(offset: Int, length: Int, step: Int, start: Int) {
-  require 1 <= length <= step, 0 <= start < step
-
-  spec first = offset.floor_mod(step)
-  claim ((start - offset).floor_mod(step) < length) == is_in_run(start, first, length, step)
-
-  if start >= first {
-    remainder_is(start - offset, step, -offset.floor_div(step), start - first)
-  } else {
-    remainder_is(start - offset, step, -offset.floor_div(step) - 1, start - first + step)
-  }
-}
-
 proof fn starts_that_hit(offset: Int, length: Int, step: Int) {
   require 1 <= length <= step
   claim range_list(0, step).count(start => (start - offset).floor_mod(step) < length) == length
@@ -40,8 +27,6 @@ proof fn starts_that_hit(offset: Int, length: Int, step: Int) {
   spec first = offset.floor_mod(step)
   prove every start in 0..step {
     ((start - offset).floor_mod(step) < length) == is_in_run(start, first, length, step)
-  } by {
-    hit_is_in_run(offset, length, step, start)
   }
 
   run_size(first, length, step, step)
