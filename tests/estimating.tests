@@ -1,4 +1,4 @@
-import multistage { Sample, Stage, Unit, draw, draw_with }
+import multistage { EstimateError, Sample, Stage, Unit, draw, draw_with }
 import random
 import ./helpers { TinySurvey, every_outcome, group, is_close, member_paths }
 
@@ -56,4 +56,11 @@ test "over every possible draw, the estimates average to the true total" (
   }
 
   expect is_close(mean, values.values().sum())
+}
+
+test "a refusal says which record is at fault" {
+  expect "{EstimateError.unmeasured(["Oak", "3"])}" == "Oak / 3 has no measurement"
+  expect "{EstimateError.not_finite(["Oak", "3"])}"
+    == "the measurement of Oak / 3 isn't a finite number"
+  expect "{EstimateError.too_large}" == "the estimate or its variance is too large for a float"
 }
