@@ -82,13 +82,13 @@ It uses Brewer's approximation at each stage, so a certain unit adds only the er
 ## What's proved
 These hold for every call that returns.
 - Each record's inclusion chance is exactly the product of its stage chances, and its weight is exactly 1 over that. This rests on one check at run time, that reducing a fraction leaves no remainder.
-- A stage never picks a unit twice from a list, and picks exactly the sample size, or the whole list if that's shorter.
+- A stage never picks a unit twice from a list, and picks exactly the sample size, or the whole list if that's shorter. That's proved for `draw`, and not for each source of starts that `draw_with` could be given.
 - The strata's shares add up to the sample size, and each is within the limits that it's given.
-- The chances in a stratum are above 0, add up to exactly its share, and are in proportion to size except where they stop at 1. Working them out always ends, and can't overflow.
+- The chances in a stratum are above 0, add up to exactly its share, and are in proportion to size except where they stop at 1. Working them out always ends, and can't overflow if the sizes add up to an Int.
 - Systematic selection picks each unit from exactly the fraction of the possible starts that its chance says.
 
 ## What's only tested
-- That the stages and strata are put together correctly. Small surveys are drawn in every possible way, to check that no record comes twice, that every member's reported chance is its real one, and that the estimates average to the true total. With a seed, the starts are only as even as the standard generator makes them.
+- That those parts are given the right sizes, limits and starts, and are put together correctly across strata and stages. Small surveys are drawn in every possible way, to check that no record comes twice, that every member's reported chance is its real one, and that the estimates average to the true total. With a seed, the starts are only as even as the standard generator makes them.
 - That the strata's shares are as near to proportional as their limits allow, and that every stratum is covered.
 - Standard errors, against textbook formulas and against the real spread of 2,000 draws.
 - Refusals, saving, and that fractions are in lowest terms.
