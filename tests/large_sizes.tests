@@ -1,0 +1,56 @@
+// Sizes such as populations or turnover have too many starts to try them all.
+
+import multistage { Stage, Unit, draw, draw_with }
+import random
+
+// Four units with 1, 2, 3 and 4 times this size, each of which has the same parts.
+fn one_to_four(size: Int, parts: [Unit] = []) -> List<Unit> {
+  List.filled_by(4, i => Unit { name: "{i + 1}", size: (i + 1) * size, parts })
+}
+
+// The last makes the total 3/4 of the largest Int, where a start that's taken as the remainder of a
+// random word is far from even.
+const magnitudes = [1, 1_000_003, 1_000_000_000_039, Int.max_value() / 40 * 3]
+
+test "however large the sizes are, seeds pick each member about as often as its chance says" {
+  size = each(magnitudes)
+  firms = one_to_four(size, one_to_four(size))
+  draws = 3000
+  var times_picked = Map<List<Text>, Int>(), chances = Map<List<Text>, F64>()
+  for seed in 0..draws {
+    for record in draw(firms, [Stage(2), Stage(1)], seed).records {
+      times_picked.increment(record.path())
+      chances[record.path()] = record.chance.to_float()
+    }
+  }
+
+  expect chances.size == 16
+  for path, chance in chances {
+    expected = F64(draws) * chance
+    deviation = (expected * (1.0 - chance)).sqrt()
+    expect (F64(times_picked[path]) - expected).abs() < 4.0 * deviation
+  }
+}
+
+// Counting can't see a start that has lost its last digits, or a bias of less than a few percent.
+test "a seed's starts are exactly the standard generator's" (seed: Int) {
+  size = each(magnitudes)
+  firms = one_to_four(size, one_to_four(size))
+  stages = [Stage(2), Stage(2)]
+  var rng = random.new(seed)
+  expect draw(firms, stages, seed) == draw_with(firms, stages, n => rng.below(n))
+}
+
+test "a unit is picked from the first to the last of its own starts, and no further" {
+  size = each(magnitudes)
+  (name, first, end) = each(("1", 0, 1), ("2", 1, 3), ("3", 3, 6), ("4", 6, 10))
+  start = each(first * size, end * size - 1)
+  var ranges = List<Int>()
+  sample = draw_with([Unit { name: "all", parts: one_to_four(size) }], [Stage(1), Stage(1)], n => {
+    ranges.push(n)
+    if ranges.size == 1 { 0 } else { start }
+  })
+
+  expect ranges == [1, 10 * size]
+  expect sample.records.map(record => record.name()) == [name]
+}
