@@ -62,9 +62,43 @@ pub fn describe(path: [Text]) -> Text {
   if path.is_empty() { "the top list" } else { path.join(" / ") }
 }
 
+// Whether these stages can give every member of this hierarchy a chance.
+pub spec fn is_sound(units: [Unit], stages: [Stage]) -> Bool {
+  stages.size >= 1
+    and every stage in stages { stage.sample_size >= 1 and stage.minimum_per_stratum >= 1 }
+    and has_sound_lists(units, stages)
+}
+
+// Whether the first stage can sample this list, and the later stages every list below it.
+pub spec fn has_sound_lists(units: [Unit], stages: [Stage]) -> Bool {
+  stage = stages.first() else return true
+  is_sound_list(units, stage) and every unit in units { has_sound_lists(unit.parts, stages[1..]) }
+}
+
+pub spec fn is_sound_list(units: [Unit], stage: Stage) -> Bool {
+  units.size >= 1
+    and units.all_distinct(unit => unit.name)
+    and every unit in units { unit.size >= 1 }
+    and units.sum(unit => unit.size) <= Int.max_value()
+    and needed_for_minimums(units, stage.minimum_per_stratum) <= stage.sample_size
+}
+
+// Counts the units that are among the first `minimum` of their stratum.
+spec fn needed_for_minimums(units: [Unit], minimum: Int) -> Int {
+  last = units.last() else return 0
+  earlier = units[..units.size - 1]
+  needed_for_minimums(earlier, minimum) + Int(stratum_size(earlier, last.stratum) < minimum)
+}
+
+pub spec fn stratum_size(units: [Unit], stratum: Str) -> Int {
+  units.count(unit => unit.stratum == stratum)
+}
+
 // Checks every list, and not just those that a draw happens to reach. Otherwise a user would try
 // seeds until one worked, and the reported chances would no longer be the real ones.
 pub fn check(units: [Unit], stages: [Stage]) fails DesignError {
+  claim succeeds == is_sound(units, stages)
+
   if stages.is_empty() { fail :no_stages }
   for i, stage in stages {
     if stage.sample_size < 1 or stage.minimum_per_stratum < 1 { fail :stage_below_one(i + 1) }
@@ -74,16 +108,35 @@ pub fn check(units: [Unit], stages: [Stage]) fails DesignError {
 }
 
 fn check_from(path: [Text], units: [Unit], stages: [Stage]) fails DesignError {
+  proved require stages.size >= 1, every stage in stages { stage.minimum_per_stratum >= 1 }
+  claim succeeds == has_sound_lists(units, stages)
+
   check_list(path, units, stages[0])
   if stages.size == 1 { return }
   for unit in units { check_from(path + [unit.name], unit.parts, stages[1..]) }
 }
 
 fn check_list(path: [Text], units: [Unit], stage: Stage) fails DesignError {
+  proved require stage.minimum_per_stratum >= 1
+  claim succeeds == is_sound_list(units, stage)
+
   if units.is_empty() { fail :empty_list(path) }
 
   var names = Set<Str>(), counts = Map<Str, Int>(), total = 0
-  for unit in units {
+  for i, unit in units {
+    invariant every name: Text {
+      names.has(name) == units[..i].any(earlier => earlier.name == name)
+    }
+
+    invariant units[..i].all_distinct(earlier => earlier.name)
+    invariant total == units[..i].sum(earlier => earlier.size)
+    invariant every stratum: Text {
+      (counts.get(stratum) else 0) == stratum_size(units[..i], stratum)
+    }
+
+    invariant counts.values().sum(count => min(count, stage.minimum_per_stratum))
+      == needed_for_minimums(units[..i], stage.minimum_per_stratum)
+
     if names.has(unit.name) { fail :repeated_name(path + [unit.name]) }
     if unit.size < 1 { fail :size_below_one(path + [unit.name]) }
     total = total.checked_add(unit.size) else fail :sizes_too_large(path)
