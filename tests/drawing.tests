@@ -1,5 +1,7 @@
 import multistage { Fraction, Sample, Stage, Unit, draw, draw_with }
-import ./helpers { TinySurvey, every_outcome, group, member_paths }
+import ./helpers {
+  DeepList, TinySurvey, deep_stages, deep_units, every_outcome, group, member_paths,
+}
 
 fn districts() -> List<Unit> {
   [
@@ -95,4 +97,20 @@ test "over every possible draw, each member's reported chance is its real one" (
   survey: TinySurvey,
 ) {
   expect chances_are_real(survey.units(), survey.stages())
+}
+
+test "over every possible draw of four stages with minimums, the chances are real" (
+  lists: [DeepList; 4],
+) {
+  expect chances_are_real(deep_units(lists), deep_stages(lists))
+}
+
+test "in every possible draw, a stage's minimum applies to its own lists and to no others" {
+  lists = List.filled_by(3, _ => DeepList { leading: 4, minimum: each(1, 2) })
+  for outcome in every_outcome(deep_units(lists), deep_stages(lists)) {
+    for depth, list in lists {
+      small = outcome.sample.records.filter(record => record.steps[depth].stratum == "small")
+      expect small.size == list.minimum
+    }
+  }
 }

@@ -1,6 +1,8 @@
 import multistage { EstimateError, Sample, Stage, Unit, draw, draw_with }
 import random
-import ./helpers { TinySurvey, every_outcome, group, is_close, member_paths }
+import ./helpers {
+  DeepList, TinySurvey, deep_stages, deep_units, every_outcome, group, is_close, member_paths,
+}
 
 // Pupils 0 and 2 of Ash have a weight of 8, and pupils 0 and 3 of Oak have one of 4.
 fn two_schools() -> Sample {
@@ -43,19 +45,31 @@ test "large measurements that cancel don't swallow a small one" {
   expect census.estimate_total(record => values[try record.name().to_int()]).total == 1.0
 }
 
-test "over every possible draw, the estimates average to the true total" (
-  survey: TinySurvey,
-  seed: Int,
-) {
+// The seed chooses each member's measurement.
+fn is_unbiased(units: [Unit], stages: [Stage], seed: Int) -> Bool {
   var rng = random.new(seed)
-  values = Map.of(member_paths(survey.units(), 2), path => (path, F64(rng.between(-50, 100))))
+  values = Map.of(member_paths(units, stages.size), path => (path, F64(rng.between(-50, 100))))
   var mean = 0.0
-  for outcome in every_outcome(survey.units(), survey.stages()) {
+  for outcome in every_outcome(units, stages) {
     estimate = outcome.sample.estimate_total(record => values.get(record.path()))
     mean += estimate.total * outcome.probability.to_float()
   }
 
-  expect is_close(mean, values.values().sum())
+  is_close(mean, values.values().sum())
+}
+
+test "over every possible draw, the estimates average to the true total" (
+  survey: TinySurvey,
+  seed: Int,
+) {
+  expect is_unbiased(survey.units(), survey.stages(), seed)
+}
+
+test "the estimates of four stages with minimums average to the true total too" (
+  lists: [DeepList; 4],
+  seed: Int,
+) {
+  expect is_unbiased(deep_units(lists), deep_stages(lists), seed)
 }
 
 test "a refusal says which record is at fault" {

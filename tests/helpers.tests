@@ -62,3 +62,28 @@ pub fn TinySurvey.stages(self) -> List<Stage> {
 }
 
 fn strata_in(units: [TinyUnit]) -> Int { Set.of(units.map(unit => unit.is_rural)).size }
+
+// One stage of a deep survey that's small enough to draw in every possible way. It takes four of
+// five units. Only the leading one has another such list below it, and the rest have one member.
+pub data DeepList { leading: Position, minimum: Minimum }
+pub type Position = Int where 0 <= it <= 4
+pub type Minimum = Int where 1 <= it <= 2
+
+pub fn deep_units(lists: [DeepList]) -> List<Unit> {
+  list = lists.first() else return []
+
+  // The small stratum gets one unit, or both if the minimum is 2.
+  units = [("large", 2), ("small", 1), ("large", 1), ("small", 1), ("large", 3)]
+  List.filled_by(units.size, i => Unit {
+    name: "{i}",
+    stratum: units[i].0,
+    size: units[i].1,
+    parts: if i == list.leading { deep_units(lists[1..]) } else { lone_member(lists.size - 1) },
+  })
+}
+
+pub fn deep_stages(lists: [DeepList]) -> List<Stage> { lists.map(list => Stage(4, list.minimum)) }
+
+fn lone_member(levels: Int) -> List<Unit> {
+  if levels == 0 { [] } else { [Unit { name: "only", parts: lone_member(levels - 1) }] }
+}
