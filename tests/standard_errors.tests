@@ -72,6 +72,47 @@ test "collapsed strata are compared by size" {
   expect has_variance(from_first_starts(units, [Stage(2)]), [10.0, 3.0], 0.5 * 2.0 * (400.0 + 4.0))
 }
 
+// The measurements for each unit of size are 1, 2 and 6, whose variance is 7. The lone pick had a
+// chance of 1/4, and stands for a size of 8.
+test "a lone pick is compared by size with the certain units in its list" {
+  sizes = [100, 200, 2, 2, 2, 2]
+  units = List.filled_by(sizes.size, i => Unit { name: "{i}", size: sizes[i] })
+  expect has_variance(from_first_starts(units, [Stage(3)]), [100.0, 400.0, 12.0], 0.75 * 7.0 * 64.0)
+}
+
+// For each unit of size, Ash's estimated total is 1/2 and Elm's is 5/2, whose variance is 2. Elm
+// had a chance of 1/2, and stands for a size of 4. The samples inside them have variances of 8
+// and 32.
+test "a lone group is compared with a certain one whose own sample has a variance" {
+  schools = [group("Ash", 16, 4), group("Elm", 2, 4), group("Oak", 2, 4)]
+  expect has_variance(
+    from_first_starts(schools, [Stage(2), Stage(2)]),
+    [1.0, 3.0, 0.25, 2.25],
+    8.0 + 0.5 * 2.0 * 16.0 + 0.5 * 32.0,
+  )
+}
+
+// The measurements are 1, 2 and 6, whose variance is 7, and each pick had a chance of 1/2.
+test "a lone pick borrows from a stratum that has two picks, which keeps its own variance" {
+  units = List.filled_by(6, i => Unit { name: "{i}", stratum: if i < 4 { "a" } else { "b" } })
+  expect has_variance(from_first_starts(units, [Stage(3)]), [1.0, 2.0, 6.0], 2.0 + 0.5 * 7.0 * 4.0)
+}
+
+// The school's chance of 1/2 doubles both lone picks' weights, and the two schools' totals are
+// equal.
+test "a lone pick at a later stage borrows only from its own list" {
+  pupils = [Unit { name: "0", size: 8 }, Unit { name: "1" }, Unit { name: "2" }]
+  schools = List.filled_by(4, i => Unit { name: "{i}", parts: pupils })
+
+  // For each unit of size, the weighted measurements are 2 and 6 in one, and 3 and 2 in the other.
+  within = 0.5 * 8.0 * 4.0 + 0.5 * 0.5 * 4.0
+  expect has_variance(
+    from_first_starts(schools, [Stage(2), Stage(2)]),
+    [8.0, 3.0, 12.0, 1.0],
+    0.5 * within,
+  )
+}
+
 // The groups' estimated totals are 4 and 12.
 test "certain groups with one member each are compared with each other" {
   sample = from_first_starts([group("Ash", 4, 4), group("Elm", 4, 4)], [Stage(2), Stage(1)])
