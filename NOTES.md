@@ -5,6 +5,7 @@
 - **How is a sample shared among strata?** In proportion to their total sizes, but every stratum gets at least one unit, since its members would otherwise have no chance.
 - **What if a group has fewer units than the sample size?** All of them are taken, and the shortfall isn't made up elsewhere, since that would make one group's chances depend on which others were chosen.
 - **May a unit have a size of 0, or a group have nothing in it?** Both are refused, since either could silently leave people out of every total.
+- **Should a lone pick get a standard error at all?** The only uncertain pick in a stratum borrows its variance from the rest of its list, which can be many times too low or too high (README.md has the cases). It's still given, since the spec asks for approximate errors and one pick from each stratum is a common design. The safer choice is to give none, or to make the caller ask for a borrowed one.
 
 ## Rules that must always hold
 1. No unit is picked twice.

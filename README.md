@@ -74,10 +74,25 @@ demo/main.stet is a three-stage survey of districts, schools and pupils. Run it 
 4. The next stage does the same in each unit that was picked. The last stage's units are the records.
 
 ## How far to trust a standard error
-It uses Brewer's approximation at each stage, so a certain unit adds only the error of the sample inside it, and a census has none.
-- It treats each list as being in random order. It's usually too high for a list that's sorted by something related to the measurement, and can be far too low for one with a repeating pattern.
-- A unit that was picked alone from its stratum is compared with the other picks from its list, which is rougher. A `minimum_per_stratum` of 2 or more makes that rarer.
-- It can be none if the first stage picked just one unit, since there's nothing to compare.
+It uses Brewer's approximation at each stage, so a certain unit adds only the error of the sample inside it, and a census has none. It can be none if the first stage picked just one unit, since there's nothing to compare. **In two cases it can be many times too low or too high,** with no limit either way, and nothing in the estimate warns you. The total stays unbiased in both.
+
+**A list that's in a telling order.** Each list is treated as being in random order. If it's sorted by something related to the measurement, the error is usually too high: 3.2 times the real one for ten picks from the numbers 0 to 99. If it has a pattern that repeats in step with the picks, the error is too low, and can be 0. Shuffling the list before you draw avoids both.
+
+**A lone pick.** That's the only pick in its stratum whose chance is below 1, at any stage, even if certain units were picked beside it. It has nothing of its own kind to be compared with, so it's taken to vary as much, for its size, as all the picks in its list do, including the certain ones. So is a certain group whose own sample gives no error, as when it has one pick.
+
+| When | The error is | Example | Reported ÷ real |
+|-|-|-|-:|
+| The list's certain units measure about the same for their size as the rest do on average | too low, by about √(certain units + 1) | `Stage(6)` from five firms of size 5,000 that measure 10,000, and sixty of size 10 that measure from 0 to 40 | 0.4 |
+| | | `Stage(100)`, with 99 large firms | 0.1 |
+| They measure far more or less for their size | too high | The five large firms measure 100,000 | 6.3 |
+| The lone pick's stratum varies more than the others | too low | Eight picks from a stratum that doesn't vary, and one from a stratum that does | 0.2 |
+| Each stratum has one pick, and their means differ | too high | Six regions of three districts, where the districts are 100 apart and the regions' means 200 | 3.8 |
+| | | The means are 1,000 apart | 18.7 |
+| Certain groups have one pick each, and their means differ | too high | All six regions, 200 apart, as a first stage | 4.7 |
+
+Those are ratios of standard errors, averaged as squares over every possible draw, and one sample's can be further off. A lone pick matters most at the first stage, or inside a certain group.
+
+To avoid lone picks, put the units that are large enough to be certain in a stratum of their own, and set `minimum_per_stratum` to 2 or more, with a sample size to match. The minimum isn't enough by itself, since certain units count toward it. To find one in a sample, look at the `stratum` and `chance` of its records' `steps`.
 
 ## What's proved
 These hold for every call that returns.

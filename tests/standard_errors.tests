@@ -203,8 +203,9 @@ test "over many draws, the reported variance is within a tenth of the real one" 
 }
 
 // A borrowed spread is too low where a stratum varies more than its neighbors, and too high where
-// their means differ. Twelve populations like this one gave ratios from 0.86 to 1.44.
-test "with lone units, the reported variance is still near the real one" {
+// their means differ. Twelve populations like this one gave ratios from 0.86 to 1.44. Their strata
+// are much alike, and rough_errors.tests shows how far off it is where they aren't.
+test "with lone units in strata that are alike, the reported variance is near the real one" {
   set_time_limit(120s)
   stages = each(
     [Stage(3), Stage(2), Stage(4)],

@@ -1,0 +1,97 @@
+// The cases in which README.md says that a standard error is far off, and by how much.
+
+import math
+import multistage { Stage, Unit }
+import random
+import ./helpers { every_outcome, is_close }
+
+// A member's name ends with its measurement.
+fn members(measurements: [Int], size: Int = 1, stratum: Str = "") -> List<Unit> {
+  List.filled_by(measurements.size, i => Unit {
+    name: "{stratum} {size} {i}={measurements[i]}",
+    size,
+    stratum,
+  })
+}
+
+data Errors { reported: F64, real: F64 }
+
+// Each of these standard errors is the root of a mean square over every possible draw.
+fn errors_of(units: [Unit], stages: [Stage]) -> Errors {
+  var reported = 0.0, mean = 0.0, totals = List<(F64, F64)>()
+  for outcome in every_outcome(units, stages) {
+    estimate = outcome.sample.estimate_total(record => record.name().cut('=').1?.to_float())
+    probability = outcome.probability.to_float()
+    reported += probability * (estimate.standard_error else panic("there are two picks")).powi(2)
+    mean += probability * estimate.total
+    totals.push((probability, estimate.total))
+  }
+
+  real = math.sum_of(totals, ((probability, total)) => probability * (total - mean).powi(2))
+  Errors { reported: reported.sqrt(), real: real.sqrt() }
+}
+
+fn Errors.ratio(self) -> Text { (@reported / @real).to_fixed(1) }
+
+// Large firms of size 5,000, and sixty of size 10 that measure from 0 to 40.
+fn firms(large: Size, measurement: Int) -> List<Unit> {
+  var rng = random.new(1)
+  members(List.filled(large, measurement), 5000)
+    + members(List.filled_by(60, _ => rng.between(0, 40)), 10)
+}
+
+// Both kinds of firm average 2 for each unit of size, so the ratio is about 1 / √(large + 1).
+test "a lone pick's error is too low among certain units that are alike" {
+  (large, ratio) = each((1, "0.7"), (5, "0.4"), (99, "0.1"))
+  expect errors_of(firms(large, 10_000), [Stage(large + 1)]).ratio() == ratio
+}
+
+test "it's too high if they measure far more for their size than it does" {
+  expect errors_of(firms(5, 100_000), [Stage(6)]).ratio() == "6.3"
+}
+
+test "a minimum of 2 doesn't help unless the small units have a stratum of their own" {
+  large = members(List.filled(5, 10_000), 5000)
+  expect errors_of(firms(5, 10_000), [Stage(6, 2)]).ratio() == "0.4"
+  apart = errors_of(large + members([0, 25, 35], 10, "small"), [Stage(7, 2)])
+  expect is_close(apart.reported, apart.real)
+}
+
+// Six regions, whose districts are `spread` apart and whose means are `gap` apart.
+fn regions(spread: Int, gap: Int) -> List<Unit> {
+  List.filled_by(6, region => region).flat_map(region => {
+    members([0, 1, 2].map(district => region * gap + district * spread), 1, "{region}")
+  })
+}
+
+test "with one pick from each stratum, the error is too high as far as their means differ" {
+  (gap, ratio) = each((0, "0.8"), (100, "2.0"), (200, "3.8"), (1000, "18.7"))
+  expect errors_of(regions(100, gap), [Stage(6)]).ratio() == ratio
+
+  paired = errors_of(regions(100, gap), [Stage(12, 2)])
+  expect is_close(paired.reported, paired.real)
+}
+
+test "an estimate that's always exact can still be given an error" {
+  errors = errors_of(regions(0, 100), [Stage(6)])
+  expect errors.real < 1e-6 and errors.reported > 1000.0
+}
+
+test "a lone pick's error is too low if its stratum varies more than the others" {
+  steady = members(List.filled(16, 100), 1, "steady")
+  expect errors_of(steady + members([0, 200], 1, "wild"), [Stage(9)]).ratio() == "0.2"
+}
+
+test "certain groups with one pick in each are too high as far as their means differ" {
+  groups =
+    regions(100, 200).group_by(unit => unit.stratum).map((name, parts) => Unit { name, parts })
+  expect errors_of(groups, [Stage(6), Stage(1)]).ratio() == "4.7"
+}
+
+test "the error is too high for a sorted list, and too low for one that repeats in step" {
+  sorted = members(List.filled_by(100, i => i))
+  expect errors_of(sorted, [Stage(10)]).ratio() == "3.2"
+
+  repeating = errors_of(members(List.filled_by(100, i => i % 10)), [Stage(10)])
+  expect repeating.reported == 0.0 and repeating.real > 280.0
+}
