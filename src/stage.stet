@@ -1,10 +1,9 @@
 // One stage of selection, from one list of units.
 
-import ./allocation { Limits, allocate }
 import ./design { Stage, Unit }
 import ./fraction { Fraction }
-import ./proportional { Measure, scale_for }
-import ./systematic
+import ./plan { Stratum, strata_of }
+import ./systematic { is_hit }
 
 // A unit's position in its list, and the chance that it had.
 pub data Pick { position: Size, chance: Fraction }
@@ -15,71 +14,33 @@ pub fn pick_from_list(units: [Unit], stage: Stage, start_below: fn(Int) -> Int) 
   claim result.size == min(stage.sample_size, units.size)
   claim result.all_distinct(pick => pick.position)
 
-  strata = positions_by_stratum(units)
-  limits = strata.map(positions => Limits {
-    size: positions.sum(position => units[position].size),
-    least: min(stage.minimum_per_stratum, positions.size),
-    most: positions.size,
-  })
-
-  shares = allocate(limits, min(stage.sample_size, units.size))
-
+  strata = strata_of(units, stage)
   var picks = List<Pick>()
-  for i, positions in strata {
-    invariant picks.size == shares[..i].sum()
+  for i, stratum in strata {
+    invariant picks.size == strata[..i].sum(earlier => earlier.share)
+    invariant picks.all_distinct(pick => pick.position)
     invariant every pick in picks {
-      every later in i..strata.size { not strata[later].has(pick.position) }
+      every later in i..strata.size { not strata[later].positions.has(pick.position) }
     }
 
-    sizes = positions.map(position => Measure(units[position].size))
-    found = pick_from_stratum(sizes, shares[i], start_below)
-    placed = found.map(pick => Pick { ..pick, position: positions[pick.position] })
-    picks.append(placed)
+    picks.append(pick_from_stratum(stratum, start_below(stratum.scale.whole)))
   }
 
   picks.sort_by_int(pick => pick.position)
   picks
 }
 
-// The strata are in the order in which they first appear.
-fn positions_by_stratum(units: [Unit]) -> List<List<Size>> {
-  claim every positions in result { positions.all_distinct(position => position) }
-  claim every i in 0..result.size {
-    every j in i + 1..result.size {
-      every position in result[i] { not result[j].has(position) }
-    }
-  }
-
-  var strata = Map<Str, List<Size>>()
-  for position, unit in units {
-    invariant every name, positions in strata {
-      positions.all_distinct(earlier => earlier)
-        and every earlier in positions { earlier < position and units[earlier].stratum == name }
-    }
-
-    strata.get_or_insert(unit.stratum, []).push(position)
-  }
-
-  strata.values()
-}
-
-fn pick_from_stratum(
-  sizes: [Measure],
-  sample_size: Int,
-  start_below: fn(Int) -> Int,
-) -> List<Pick> {
-  claim result.size == sample_size
+fn pick_from_stratum(stratum: Stratum, start: Int) -> List<Pick> {
+  claim result.size == stratum.share
   claim result.all_distinct(pick => pick.position)
   claim every pick in result {
-    pick.position < sizes.size
-      and pick.chance.has_value(
-        scale_for(sizes, sample_size).parts(sizes[pick.position]),
-        scale_for(sizes, sample_size).whole,
-      )
+    any i, position in stratum.positions {
+      position == pick.position and pick.chance.has_value(stratum.lengths[i], stratum.scale.whole)
+    }
   }
 
-  scale = scale_for(sizes, sample_size)
-  lengths = sizes.map(size => scale.parts(size))
-  positions = systematic.select(lengths, scale.whole, start_below(scale.whole))
-  positions.map(position => Pick { position, chance: Fraction(lengths[position], scale.whole) })
+  systematic.select(stratum.lengths, stratum.scale.whole, start).map(i => Pick {
+    position: stratum.positions[i],
+    chance: Fraction(stratum.lengths[i], stratum.scale.whole),
+  })
 }

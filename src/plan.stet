@@ -1,0 +1,99 @@
+// Works out every unit's chance in one list, before anything is left to luck.
+
+import ./allocation { Limits, allocate }
+import ./design { Stage, Unit }
+import ./proportional { Measure, Scale, scale_for }
+
+// A stratum that's ready for systematic selection. It has its units' positions in the list, how
+// many of them to pick, and their chances, as lengths out of `scale.whole`.
+pub type Stratum {
+  pub readonly positions: List<Size>,
+  pub readonly share: Size,
+  pub readonly scale: Scale,
+  pub readonly lengths: List<Measure>,
+}
+  claim @lengths.size == @positions.size and @positions.all_distinct(position => position)
+  // No chance is above 1, and they add up to the share.
+  claim every length in @lengths { length <= @scale.whole }
+  claim @lengths.sum() == @share * @scale.whole
+
+// Divides a list that design.check has accepted into its strata, in the order in which they first
+// appear.
+pub fn strata_of(units: [Unit], stage: Stage) -> List<Stratum> {
+  claim is_division(units, result.map(stratum => stratum.positions))
+  claim result.sum(stratum => stratum.share) == min(stage.sample_size, units.size)
+  claim every stratum in result {
+    stratum.share >= min(stage.minimum_per_stratum, stratum.positions.size)
+  }
+
+  // The chances in a stratum are in proportion to size, except where they stop at 1.
+  claim every stratum in result {
+    every i, position in stratum.positions {
+      stratum.lengths[i] == min(units[position].size * stratum.scale.rate, stratum.scale.whole)
+    }
+  }
+
+  division = positions_by_stratum(units)
+  limits = division.map(positions => Limits {
+    size: positions.sum(position => units[position].size),
+    least: min(stage.minimum_per_stratum, positions.size),
+    most: positions.size,
+  })
+
+  shares = allocate(limits, min(stage.sample_size, units.size))
+  List.filled_by(division.size, i => lay_out(units, division[i], shares[i]))
+}
+
+fn lay_out(units: [Unit], positions: [Size], share: Size) -> Stratum {
+  proved require positions.all_distinct(position => position)
+  claim result.positions == positions and result.share == share
+  claim every i, position in positions {
+    position < units.size
+      and result.lengths[i] == min(units[position].size * result.scale.rate, result.scale.whole)
+  }
+
+  sizes = positions.map(position => Measure(units[position].size))
+  scale = scale_for(sizes, share)
+  Stratum { positions, share, scale, lengths: sizes.map(size => scale.parts(size)) }
+}
+
+// Whether every unit is in just one of these groups, along with all those that have its stratum and
+// no others.
+pub spec fn is_division(units: [Unit], groups: [List<Size>]) -> Bool {
+  every positions in groups {
+    positions.all_distinct(position => position)
+      and every position in positions { position < units.size }
+  }
+    and every position in 0..units.size {
+      any positions in groups { positions.has(position) }
+    }
+    and every i, positions in groups {
+      every j, others in groups {
+        every position in positions {
+          every other in others {
+            (units[position].stratum == units[other].stratum) == (i == j)
+          }
+        }
+      }
+    }
+}
+
+fn positions_by_stratum(units: [Unit]) -> List<List<Size>> {
+  claim is_division(units, result)
+
+  var strata = Map<Str, List<Size>>()
+  for position, unit in units {
+    invariant every name, positions in strata {
+      positions.all_distinct(earlier => earlier)
+        and every earlier in positions { earlier < position and units[earlier].stratum == name }
+    }
+
+    invariant every earlier in 0..position {
+      strata.get(units[earlier].stratum) is some(positions) and positions.has(earlier)
+    }
+
+    strata.get_or_insert(unit.stratum, []).push(position)
+  }
+
+  strata.values()
+}
