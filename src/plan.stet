@@ -3,6 +3,8 @@
 import ./allocation { Limits, allocate }
 import ./design { Stage, Unit }
 import ./proportional { Measure, Scale, scale_for }
+import ./fraction { Fraction }
+import ./systematic { chance_is_exact, is_hit }
 
 // A stratum that's ready for systematic selection. It has its units' positions in the list, how
 // many of them to pick, and their chances, as lengths out of `scale.whole`.
@@ -16,6 +18,23 @@ pub type Stratum {
   // No chance is above 1, and they add up to the share.
   claim every length in @lengths { length <= @scale.whole }
   claim @lengths.sum() == @share * @scale.whole
+
+// Whether this start selects the stratum's unit number `i`.
+pub spec fn Stratum.selects(self, start: Int, i: Int) -> Bool {
+  is_hit(@lengths, @scale.whole, start, i)
+}
+
+// Whether this is the fraction of all the stratum's starts that select its unit number `i`.
+pub spec fn Stratum.is_real_chance(self, i: Int, chance: Fraction) -> Bool {
+  chance.has_value(range_list(0, @scale.whole).count(start => @selects(start, i)), @scale.whole)
+}
+
+pub proof fn length_is_real_chance(stratum: Stratum, i: Size, chance: Fraction) {
+  require i < stratum.lengths.size, chance.has_value(stratum.lengths[i], stratum.scale.whole)
+  claim stratum.is_real_chance(i, chance)
+
+  chance_is_exact(stratum.lengths, stratum.scale.whole, i)
+}
 
 // Divides a list that design.check has accepted into its strata, in the order in which they first
 // appear.

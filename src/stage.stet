@@ -2,17 +2,44 @@
 
 import ./design { Stage, Unit }
 import ./fraction { Fraction }
-import ./plan { Stratum, strata_of }
-import ./systematic { is_hit }
+import ./plan { Stratum, length_is_real_chance, strata_of }
+import ./systematic
 
 // A unit's position in its list, and the chance that it had.
 pub data Pick { position: Size, chance: Fraction }
+
+// Whether this is the real chance of the unit at this position in the list.
+pub spec fn is_real_chance(strata: [Stratum], position: Int, chance: Fraction) -> Bool {
+  any stratum in strata {
+    any i, own in stratum.positions { own == position and stratum.is_real_chance(i, chance) }
+  }
+}
+
+// Whether the stratum's units that are among the picks are just those that this start selects.
+pub spec fn follows_start(picks: [Pick], stratum: Stratum, start: Int) -> Bool {
+  0 <= start < stratum.scale.whole and every i, position in stratum.positions {
+    picks.any(pick => pick.position == position) == stratum.selects(start, i)
+  }
+}
 
 // Picks from a list that design.check has accepted, and returns the picks in the list's order.
 // `start_below(n)` has to return a number from 0 to `n - 1`, each equally likely.
 pub fn pick_from_list(units: [Unit], stage: Stage, start_below: fn(Int) -> Int) -> List<Pick> {
   claim result.size == min(stage.sample_size, units.size)
   claim result.all_distinct(pick => pick.position)
+  claim every pick in result {
+    is_real_chance(strata_of(units, stage), pick.position, pick.chance)
+  }
+
+  // It asks for one start for each stratum, out of all that the stratum has, and follows it.
+  claim ask_for_start.calls.size == strata_of(units, stage).size
+  claim before ask_for_start(range, _) {
+    strata_of(units, stage).get(ask_for_start.calls.size)?.scale.whole == range
+  }
+
+  claim every i, stratum in strata_of(units, stage) {
+    ask_for_start.calls[i].result is some(start) and follows_start(result, stratum, start)
+  }
 
   strata = strata_of(units, stage)
   var picks = List<Pick>()
@@ -23,24 +50,35 @@ pub fn pick_from_list(units: [Unit], stage: Stage, start_below: fn(Int) -> Int) 
       every later in i..strata.size { not strata[later].positions.has(pick.position) }
     }
 
-    picks.append(pick_from_stratum(stratum, start_below(stratum.scale.whole)))
+    invariant every pick in picks { is_real_chance(strata, pick.position, pick.chance) }
+    invariant ask_for_start.calls.size == i
+    invariant every done in 0..i {
+      ask_for_start.calls[done].result is some(start) and follows_start(picks, strata[done], start)
+    }
+
+    picks.append(pick_from_stratum(stratum, ask_for_start(stratum.scale.whole, start_below)))
   }
 
   picks.sort_by_int(pick => pick.position)
   picks
 }
 
+// Claims can count and read the calls of a named function, and not those of a parameter.
+fn ask_for_start(range: Int, start_below: fn(Int) -> Int) -> Int { start_below(range) }
+
 fn pick_from_stratum(stratum: Stratum, start: Int) -> List<Pick> {
   claim result.size == stratum.share
   claim result.all_distinct(pick => pick.position)
+  claim follows_start(result, stratum, start)
   claim every pick in result {
     any i, position in stratum.positions {
-      position == pick.position and pick.chance.has_value(stratum.lengths[i], stratum.scale.whole)
+      position == pick.position and stratum.is_real_chance(i, pick.chance)
     }
   }
 
-  systematic.select(stratum.lengths, stratum.scale.whole, start).map(i => Pick {
-    position: stratum.positions[i],
-    chance: Fraction(stratum.lengths[i], stratum.scale.whole),
+  systematic.select(stratum.lengths, stratum.scale.whole, start).map(i => {
+    chance = Fraction(stratum.lengths[i], stratum.scale.whole)
+    proof length_is_real_chance(stratum, i, chance)
+    Pick { position: stratum.positions[i], chance }
   })
 }
