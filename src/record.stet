@@ -49,4 +49,10 @@ pub fn Record.weight(self) -> Fraction {
 pub fn Record.name(self) -> Str { @steps[@steps.size - 1].name }
 
 // Returns the names from the top list down to the member, which no other record has.
-pub fn Record.path(self) -> List<Text> { @steps.map(step => step.name) }
+pub fn Record.path(self) -> List<Text> {
+  claim result == names(@steps)
+
+  @steps.map(step => step.name)
+}
+
+pub spec fn names(steps: [Step]) -> [Text] { steps.map(step => step.name) }

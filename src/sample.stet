@@ -1,13 +1,15 @@
 // Draws a sample, one stage below another.
 
 import json { Json }
-import ./design { DesignError, Stage, Unit }
+import ./design { DesignError, Stage, Unit, has_sound_lists, is_sound }
 import ./estimate { Estimate, EstimateError }
-import ./record { Record, Step }
+import ./record { Record, Step, names }
 import ./stage { pick_from_list }
 
 // The records are in the hierarchy's order.
 pub type Sample { pub readonly records: List<Record> }
+  // No member is in a sample twice, whether it was drawn or read back.
+  claim @records.all_distinct(record => names(record.steps))
 
 pub Sample is Equal
 
@@ -35,6 +37,8 @@ pub fn Sample.estimate_total(self, measure: fn(Record) -> F64?) -> Estimate fail
 
 pub fn draw(units: [Unit], stages: [Stage], start_below: fn(Int) -> Int) -> Sample
     fails DesignError {
+  claim succeeds == is_sound(units, stages)
+
   design.check(units, stages)
   var records = List<Record>()
   draw_below([], units, stages, start_below, edit records)
@@ -49,7 +53,26 @@ fn draw_below(
   start_below: fn(Int) -> Int,
   edit records: List<Record>,
 ) {
-  for pick in pick_from_list(units, stages[0], start_below) {
+  proved require stages.size >= 1, has_sound_lists(units, stages)
+
+  spec first = (old records).size
+  claim (old records).is_prefix_of(records)
+  claim every record in records[first..] { above.is_prefix_of(record.steps) }
+  claim records[first..].all_distinct(record => names(record.steps))
+
+  picks = pick_from_list(units, stages[0], start_below)
+  for i, pick in picks {
+    invariant (old records).is_prefix_of(records)
+    invariant every record in records[first..] {
+      above.is_prefix_of(record.steps)
+        and record.steps.size > above.size
+        and any done in picks[..i] {
+          units.get(done.position)?.name == record.steps[above.size].name
+        }
+    }
+
+    invariant records[first..].all_distinct(record => names(record.steps))
+
     unit = units[pick.position]
     steps = above
       + [Step { name: unit.name, stratum: unit.stratum, size: unit.size, chance: pick.chance }]
@@ -64,16 +87,37 @@ fn draw_below(
 // Whether these could be the steps of a draw's records. A standard error relies on each unit's
 // records being together, and on their agreeing about that unit.
 fn is_hierarchy(trails: [List<Step>]) -> Bool {
+  claim if result { trails.all_distinct(steps => names(steps)) }
+
   stages = trails.first()?.size else return false
   if stages == 0 or trails.any(steps => steps.size != stages) { return false }
 
   // These are the names that have been seen in each of the lists that lead to the current record.
   var seen = trails[0].map(step => Set.of([step.name]))
   for i in 1..trails.size {
+    invariant seen.size == stages and trails[..i].all_distinct(steps => names(steps))
+    invariant every earlier in 0..i {
+      every stage in 0..stages {
+        if agree_before(trails[earlier], trails[i - 1], stage) {
+          seen[stage].has(trails[earlier][stage].name)
+        }
+      }
+    }
+
     steps = trails[i]
     fork = first_difference(trails[i - 1], steps) else return false
     if seen[fork].has(steps[fork].name) { return false }
     for stage in fork..stages {
+      invariant seen.size == stages
+      invariant every done in 0..stage { seen[done].has(steps[done].name) }
+      invariant every earlier in 0..i {
+        every kept in 0..=fork {
+          if agree_before(trails[earlier], steps, kept) {
+            seen[kept].has(trails[earlier][kept].name)
+          }
+        }
+      }
+
       if stage > fork { seen[stage].clear() }
       seen[stage].add(steps[stage].name)
     }
@@ -82,7 +126,13 @@ fn is_hierarchy(trails: [List<Step>]) -> Bool {
   true
 }
 
+spec fn agree_before(a: [Step], b: [Step], stage: Int) -> Bool {
+  stage <= a.size and stage <= b.size and every i in 0..stage { a[i].name == b[i].name }
+}
+
 fn first_difference(a: [Step], b: [Step]) -> Int? {
+  claim if result is some(fork) { 0 <= fork < a.size and agree_before(a, b, fork) }
+
   for i, step in a {
     if step != b[i] { return i }
   }
