@@ -4,6 +4,7 @@ import json { Json }
 import ./design { DesignError, Stage, Unit, has_sound_lists, is_sound }
 import ./estimate { Estimate, EstimateError }
 import ./record { Record, Step, names }
+import ./rules { is_real_route, is_real_step }
 import ./stage { pick_from_list }
 
 // The records are in the hierarchy's order.
@@ -38,6 +39,9 @@ pub fn Sample.estimate_total(self, measure: fn(Record) -> F64?) -> Estimate fail
 pub fn draw(units: [Unit], stages: [Stage], start_below: fn(Int) -> Int) -> Sample
     fails DesignError {
   claim succeeds == is_sound(units, stages)
+  claim if succeeds {
+    every record in result.records { is_real_route(record.steps, units, stages) }
+  }
 
   design.check(units, stages)
   var records = List<Record>()
@@ -57,7 +61,10 @@ fn draw_below(
 
   spec first = (old records).size
   claim (old records).is_prefix_of(records)
-  claim every record in records[first..] { above.is_prefix_of(record.steps) }
+  claim every record in records[first..] {
+    above.is_prefix_of(record.steps) and is_real_route(record.steps[above.size..], units, stages)
+  }
+
   claim records[first..].all_distinct(record => names(record.steps))
 
   picks = pick_from_list(units, stages[0], start_below)
@@ -71,11 +78,16 @@ fn draw_below(
         }
     }
 
+    invariant every record in records[first..] {
+      is_real_route(record.steps[above.size..], units, stages)
+    }
+
     invariant records[first..].all_distinct(record => names(record.steps))
 
     unit = units[pick.position]
     steps = above
       + [Step { name: unit.name, stratum: unit.stratum, size: unit.size, chance: pick.chance }]
+    prove is_real_step(steps[above.size], units, stages[0], pick.position)
     if stages.size == 1 {
       records.push(record.from_steps(steps))
     } else {
