@@ -4,8 +4,10 @@ import json { Json }
 import ./design { DesignError, Stage, Unit, has_sound_lists, is_sound }
 import ./estimate { Estimate, EstimateError }
 import ./record { Record, Step, names }
-import ./rules { is_real_route, is_real_step }
-import ./stage { pick_from_list }
+import ./rules { are_from_picks, has_step, is_real_route, is_real_step, is_whole_draw, through }
+import ./stage { Pick, is_selection, pick_from_list }
+
+part proofs/sample
 
 // The records are in the hierarchy's order.
 pub type Sample { pub readonly records: List<Record> }
@@ -43,6 +45,8 @@ pub fn draw(units: [Unit], stages: [Stage], start_below: fn(Int) -> Int) -> Samp
     every record in result.records { is_real_route(record.steps, units, stages) }
   }
 
+  claim if succeeds { is_whole_draw(result.records, 0, units, stages) }
+
   design.check(units, stages)
   var records = List<Record>()
   draw_below([], units, stages, start_below, edit records)
@@ -61,39 +65,31 @@ fn draw_below(
 
   spec first = (old records).size
   claim (old records).is_prefix_of(records)
-  claim every record in records[first..] {
-    above.is_prefix_of(record.steps) and is_real_route(record.steps[above.size..], units, stages)
-  }
-
-  claim records[first..].all_distinct(record => names(record.steps))
+  claim is_draw_below(records[first..], above, units, stages)
 
   picks = pick_from_list(units, stages[0], start_below)
   for i, pick in picks {
     invariant (old records).is_prefix_of(records)
-    invariant every record in records[first..] {
-      above.is_prefix_of(record.steps)
-        and record.steps.size > above.size
-        and any done in picks[..i] {
-          units.get(done.position)?.name == record.steps[above.size].name
-        }
-    }
+    invariant is_draw_so_far(records[first..], above, picks[..i], units, stages)
 
-    invariant every record in records[first..] {
-      is_real_route(record.steps[above.size..], units, stages)
-    }
-
-    invariant records[first..].all_distinct(record => names(record.steps))
-
+    spec before = records
     unit = units[pick.position]
     steps = above
       + [Step { name: unit.name, stratum: unit.stratum, size: unit.size, chance: pick.chance }]
-    prove is_real_step(steps[above.size], units, stages[0], pick.position)
+    spec step = steps[above.size]
     if stages.size == 1 {
       records.push(record.from_steps(steps))
     } else {
       draw_below(steps, unit.parts, stages[1..], start_below, edit records)
     }
+
+    spec added = records[before.size..]
+    proof one_more_pick(before[first..], added, above, step, picks[..i], pick, units, stages)
+    prove records[first..] == before[first..] + added
+    prove picks[..i + 1] == picks[..i] + [pick]
   }
+
+  proof all_picks_followed(records[first..], above, picks, units, stages)
 }
 
 // Whether these could be the steps of a draw's records. A standard error relies on each unit's

@@ -22,11 +22,24 @@ pub spec fn follows_start(picks: [Pick], stratum: Stratum, start: Int) -> Bool {
   }
 }
 
+// Whether these are as many different units as the stage asks for, and are what one of its starts
+// selects in each stratum.
+pub spec fn is_selection(picks: [Pick], units: [Unit], stage: Stage) -> Bool {
+  picks.size == min(stage.sample_size, units.size)
+    and picks.all_distinct(pick => pick.position)
+    and picks.all(pick => pick.position < units.size)
+    and strata_of(units, stage) returns _
+    and every stratum in strata_of(units, stage) {
+      any start: Int { follows_start(picks, stratum, start) }
+    }
+}
+
 // Picks from a list that design.check has accepted, and returns the picks in the list's order.
 // `start_below(n)` has to return a number from 0 to `n - 1`, each equally likely.
 pub fn pick_from_list(units: [Unit], stage: Stage, start_below: fn(Int) -> Int) -> List<Pick> {
   claim result.size == min(stage.sample_size, units.size)
   claim result.all_distinct(pick => pick.position)
+  claim is_selection(result, units, stage)
   claim every pick in result {
     is_real_chance(strata_of(units, stage), pick.position, pick.chance)
   }
@@ -42,6 +55,33 @@ pub fn pick_from_list(units: [Unit], stage: Stage, start_below: fn(Int) -> Int) 
   }
 
   strata = strata_of(units, stage)
+  var starts = List<Int>()
+  for i, stratum in strata {
+    invariant ask_for_start.calls.size == i and starts.size == i
+    invariant every done in 0..i { ask_for_start.calls[done].result == starts[done] }
+
+    starts.push(ask_for_start(stratum.scale.whole, start_below))
+  }
+
+  pick_from_strata(strata, starts)
+}
+
+// Claims can count and read the calls of a named function, and not those of a parameter.
+fn ask_for_start(range: Int, start_below: fn(Int) -> Int) -> Int { start_below(range) }
+
+fn pick_from_strata(strata: [Stratum], starts: [Int]) -> List<Pick> {
+  proved require starts.size == strata.size
+  proved require every i, stratum in strata {
+    every earlier in 0..i {
+      every position in stratum.positions { not strata[earlier].positions.has(position) }
+    }
+  }
+
+  claim result.size == strata.sum(stratum => stratum.share)
+  claim result.all_distinct(pick => pick.position)
+  claim every pick in result { is_real_chance(strata, pick.position, pick.chance) }
+  claim every i, stratum in strata { follows_start(result, stratum, starts[i]) }
+
   var picks = List<Pick>()
   for i, stratum in strata {
     invariant picks.size == strata[..i].sum(earlier => earlier.share)
@@ -51,20 +91,14 @@ pub fn pick_from_list(units: [Unit], stage: Stage, start_below: fn(Int) -> Int) 
     }
 
     invariant every pick in picks { is_real_chance(strata, pick.position, pick.chance) }
-    invariant ask_for_start.calls.size == i
-    invariant every done in 0..i {
-      ask_for_start.calls[done].result is some(start) and follows_start(picks, strata[done], start)
-    }
+    invariant every done in 0..i { follows_start(picks, strata[done], starts[done]) }
 
-    picks.append(pick_from_stratum(stratum, ask_for_start(stratum.scale.whole, start_below)))
+    picks.append(pick_from_stratum(stratum, starts[i]))
   }
 
   picks.sort_by_int(pick => pick.position)
   picks
 }
-
-// Claims can count and read the calls of a named function, and not those of a parameter.
-fn ask_for_start(range: Int, start_below: fn(Int) -> Int) -> Int { start_below(range) }
 
 fn pick_from_stratum(stratum: Stratum, start: Int) -> List<Pick> {
   claim result.size == stratum.share
