@@ -3,10 +3,11 @@
 pub module
 
 import random
-import ./src/design
+import ./src/design { is_sound }
 import ./src/estimate
 import ./src/fraction
 import ./src/record
+import ./src/rules { is_real_route, is_whole_draw }
 import ./src/sample
 
 pub type Unit = design.Unit
@@ -23,6 +24,9 @@ pub type EstimateError = estimate.EstimateError
 // and so on. The same seed gives the same sample. Choose it at random and draw once, since the
 // chances don't hold for a sample that was kept for its looks.
 pub fn draw(units: [Unit], stages: [Stage], seed: Int) -> Sample fails DesignError {
+  claim succeeds == is_sound(units, stages)
+  claim if succeeds { is_sample_of(result, units, stages) }
+
   var rng = random.new(seed)
   draw_with(units, stages, n => rng.below(n))
 }
@@ -32,5 +36,16 @@ pub fn draw(units: [Unit], stages: [Stage], seed: Int) -> Sample fails DesignErr
 // before, and one outside that range is a panic.
 pub fn draw_with(units: [Unit], stages: [Stage], start_below: fn(Int) -> Int) -> Sample
     fails DesignError {
+  claim succeeds == is_sound(units, stages)
+  claim if succeeds { is_sample_of(result, units, stages) }
+
   sample.draw(units, stages, start_below)
+}
+
+// Whether no member is there twice, each step's chance is the one that its unit was selected with,
+// and each list that was reached gave a whole selection.
+pub spec fn is_sample_of(drawn: Sample, units: [Unit], stages: [Stage]) -> Bool {
+  drawn.records.all_distinct(member => record.names(member.steps))
+    and every member in drawn.records { is_real_route(member.steps, units, stages) }
+    and is_whole_draw(drawn.records, 0, units, stages)
 }

@@ -1,0 +1,16 @@
+// A function that takes a closure is only proved for the closures that it's given, so this gives
+// `draw_with` one that may answer anything.
+
+import ./multistage { DesignError, Sample, Stage, Unit, draw_with, is_sample_of }
+import ./src/design { is_sound }
+
+pub port Starts {
+  below(range: Int) -> Int
+}
+
+pub fn draw_from_any_starts(units: [Unit], stages: [Stage]) -> Sample fails DesignError {
+  claim succeeds == is_sound(units, stages)
+  claim if succeeds { is_sample_of(result, units, stages) }
+
+  draw_with(units, stages, range => Starts.below(range))
+}
