@@ -39,6 +39,22 @@ test "a missing or broken measurement is refused" {
   expect sample.estimate_total(_ => F64.max_value()) fails :too_large
 }
 
+test "a total that's too large is refused even if it has no standard error" {
+  sample = draw(group("", 1, 2).parts, [Stage(1)], 0)
+  expect sample.estimate_total(_ => each(F64.max_value(), -F64.max_value())) fails :too_large
+}
+
+test "each record is measured once, in order" {
+  sample = two_schools()
+  var measured = List<List<Text>>()
+  _ = sample.estimate_total(record => {
+    measured.push(record.path())
+    1.0
+  })
+
+  expect measured == sample.records.map(record => record.path())
+}
+
 test "large measurements that cancel don't swallow a small one" {
   values = [1e100, 1.0, -1e100]
   census = draw(group("", 1, 3).parts, [Stage(3)], 0)

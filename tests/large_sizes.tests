@@ -54,3 +54,23 @@ test "a unit is picked from the first to the last of its own starts, and no furt
   expect ranges == [1, 10 * size]
   expect sample.records.map(record => record.name()) == [name]
 }
+
+test "strata share a sample by their exact sizes, even if one is larger by only 1" {
+  size = each(magnitudes) / 2 + 1
+  (extra, first_share) = each((0, 2), (1, 1))
+  units = List.filled_by(6, i => Unit {
+    name: "{i}",
+    size: size + if i == 5 { extra } else { 0 },
+    stratum: if i < 3 { "first" } else { "second" },
+  })
+
+  records = draw(units, [Stage(3)], 0).records
+  expect records.count(record => record.steps[0].stratum == "first") == first_share
+}
+
+test "a huge weight counts in full" {
+  size = each(magnitudes)
+  units = [Unit { name: "small" }, Unit { name: "large", size }]
+  sample = draw_with(units, [Stage(1)], _ => 0)
+  expect sample.estimate_total(_ => 2.0).total == 2.0 * F64(size + 1)
+}

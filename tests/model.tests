@@ -41,7 +41,7 @@ fn model_chance(size: Int, stratum: [Unit], share: Int) -> Fraction {
 // Checks the records that came from one list, and then those from each list below it.
 fn expect_as_modeled(records: [Record], units: [Unit], stages: [Stage], depth: Int) {
   if depth == stages.size {
-    expect records.size == 1
+    expect records.size == 1 and records[0].name() == records[0].steps[depth - 1].name
     return
   }
 

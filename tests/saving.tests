@@ -24,8 +24,8 @@ fn is_readable(records: Str) -> Bool {
   json.try_decode<Sample>("[{trails.map(steps => "[{steps}]").join(",")}]") is not none
 }
 
-fn step(name: Str, size: Int = 1, chance: Str = "1/2") -> Text {
-  "\{\"name\":\"{name}\",\"stratum\":\"\",\"size\":{size},\"chance\":\"{chance}\"}"
+fn step(name: Str, size: Int = 1, chance: Str = "1/2", stratum: Str = "") -> Text {
+  "\{\"name\":\"{name}\",\"stratum\":\"{stratum}\",\"size\":{size},\"chance\":\"{chance}\"}"
 }
 
 test is_readable {
@@ -37,6 +37,24 @@ test is_readable {
   "a1 b1 a2"    => false
   "ax1 ay1 ax2" => false
   "a1 b"        => false
+  "a b1"        => false
+  "ax1 bx2 bx1" => true
+}
+
+// Whether no record comes twice, and the records that share any start of a path are together.
+fn is_in_groups(records: [Str]) -> Bool {
+  Set.of(records).size == records.size and [1, 2].all(depth => {
+    runs = records.chunks_by(record => record[..depth])
+    Set.of(runs.map(run => run[0][..depth])).size == runs.size
+  })
+}
+
+test "four records of three stages are read just when none repeats and no group is split" {
+  paths = ["ax1", "ax2", "ay1", "ay2", "bx1", "bx2", "by1", "by2"]
+  for number in 0..512 {
+    records = ["ax1", paths[number % 8], paths[number / 8 % 8], paths[number / 64]]
+    expect is_readable(records.join(" ")) == is_in_groups(records)
+  }
 }
 
 test "a step that no draw could make is refused" {
@@ -46,7 +64,7 @@ test "a step that no draw could make is refused" {
 }
 
 test "records that disagree about their group are refused" {
-  other = each(step("a", 2), step("a", 1, "1/3"))
+  other = each(step("a", 2), step("a", 1, "1/3"), step("a", stratum: "town"))
   expect json.try_decode<Sample>("[[{step("a")},{step("1")}],[{other},{step("2")}]]") is none
 }
 

@@ -32,6 +32,31 @@ test "two stages with equal chances have the textbook's variance" {
   )
 }
 
+// Every list has three units.
+fn even_units(levels: Int) -> List<Unit> {
+  if levels == 0 { return [] }
+  List.filled_by(3, i => Unit { name: "{i}", parts: even_units(levels - 1) })
+}
+
+// The textbook's estimates of a total and its variance, when two units are picked from each three.
+fn textbook_two_of_three(measurements: [F64]) -> (F64, F64) {
+  if measurements.size == 1 { return (measurements[0], 0.0) }
+  (a, within_a) = textbook_two_of_three(measurements[..measurements.size / 2])
+  (b, within_b) = textbook_two_of_three(measurements[measurements.size / 2..])
+  between = 9.0 * (1.0 - 2.0 / 3.0) * ((a - b).powi(2) / 2.0) / 2.0
+  (1.5 * (a + b), between + 1.5 * (within_a + within_b))
+}
+
+test "up to five stages have the textbook's variance, with measurements of either sign" (
+  seed: Int,
+) {
+  var rng = random.new(seed)
+  levels = rng.between(1, 5)
+  sample = draw(even_units(levels), List.filled(levels, Stage(2)), seed)
+  measurements = List.filled_by(1 << levels, _ => rng.normal())
+  expect has_variance(sample, measurements, textbook_two_of_three(measurements).1)
+}
+
 test "each stratum adds its own variance, however far apart their means are" {
   units = List.filled_by(8, i => Unit { name: "{i}", stratum: "{i % 2}" })
   expect has_variance(from_first_starts(units, [Stage(4)]), [1.0, 100.0, 3.0, 104.0], 8.0 + 32.0)
@@ -42,6 +67,14 @@ test "a likelier unit adds less, and a certain one adds nothing" {
   units = [10, 20, 30, 40, 1000].map(size => Unit { name: "{size}", size })
   sample = from_first_starts(units, [Stage(3)])
   expect has_variance(sample, [2.0, 12.0, 999.0], 2.0 * (0.8 * 25.0 + 0.4 * 25.0))
+}
+
+// The chances are 999,999 and 2 in a million, and the weighted measurements are 0 and 1,000,000.
+test "a unit that's all but certain still has a peer, and adds its small part" {
+  sizes = [999_999, 2, 999_999]
+  sample =
+    from_first_starts(List.filled_by(3, i => Unit { name: "{i}", size: sizes[i] }), [Stage(2)])
+  expect has_variance(sample, [0.0, 2.0], (0.000_001 + 0.999_998) * 2.0 * 500_000.0.powi(2))
 }
 
 test "a certain group adds the variance of the sample inside it" {
