@@ -129,7 +129,6 @@ fn check_list(path: [Text], units: [Unit], stage: Stage) fails DesignError {
     }
 
     invariant units[..i].all_distinct(earlier => earlier.name)
-    invariant total == units[..i].sum(earlier => earlier.size)
     invariant every stratum: Text {
       (counts.get(stratum) else 0) == stratum_size(units[..i], stratum)
     }

@@ -2,8 +2,8 @@
 
 import ./allocation { Limits, allocate }
 import ./design { Stage, Unit }
-import ./proportional { Measure, Scale, scale_for }
 import ./fraction { Fraction }
+import ./proportional { Measure, Scale, scale_for }
 import ./systematic { chance_is_exact, is_hit }
 
 // A stratum that's ready for systematic selection. It has its units' positions in the list, how

@@ -16,6 +16,7 @@ pub spec fn is_real_route(steps: [Step], units: [Unit], stages: [Stage]) -> Bool
   }
 }
 
+// Whether this step describes the unit at this position in the list, and gives its real chance.
 pub spec fn is_real_step(step: Step, units: [Unit], stage: Stage, position: Int) -> Bool {
   units.get(position) is some(unit)
     and step.name == unit.name
@@ -36,6 +37,7 @@ pub spec fn is_whole_draw(records: [Record], depth: Int, units: [Unit], stages: 
   }
 }
 
+// Whether each of these picks has a whole draw below it, and no other unit has any records.
 pub spec fn are_from_picks(
   records: [Record],
   depth: Int,

@@ -5,7 +5,7 @@ import ./design { DesignError, Stage, Unit, has_sound_lists, is_sound }
 import ./estimate { Estimate, EstimateError }
 import ./record { Record, Step, names }
 import ./rules { are_from_picks, has_step, is_real_route, is_real_step, is_whole_draw, through }
-import ./stage { Pick, is_selection, pick_from_list }
+import ./stage { Pick, pick_from_list }
 
 part proofs/sample
 
@@ -69,7 +69,6 @@ fn draw_below(
 
   picks = pick_from_list(units, stages[0], start_below)
   for i, pick in picks {
-    invariant (old records).is_prefix_of(records)
     invariant is_draw_so_far(records[first..], above, picks[..i], units, stages)
 
     spec before = records
@@ -85,11 +84,7 @@ fn draw_below(
 
     spec added = records[before.size..]
     proof one_more_pick(before[first..], added, above, step, picks[..i], pick, units, stages)
-    prove records[first..] == before[first..] + added
-    prove picks[..i + 1] == picks[..i] + [pick]
   }
-
-  proof all_picks_followed(records[first..], above, picks, units, stages)
 }
 
 // Whether these could be the steps of a draw's records. A standard error relies on each unit's

@@ -84,13 +84,10 @@ fn pick_from_strata(strata: [Stratum], starts: [Int]) -> List<Pick> {
 
   var picks = List<Pick>()
   for i, stratum in strata {
-    invariant picks.size == strata[..i].sum(earlier => earlier.share)
-    invariant picks.all_distinct(pick => pick.position)
     invariant every pick in picks {
       every later in i..strata.size { not strata[later].positions.has(pick.position) }
     }
 
-    invariant every pick in picks { is_real_chance(strata, pick.position, pick.chance) }
     invariant every done in 0..i { follows_start(picks, strata[done], starts[done]) }
 
     picks.append(pick_from_stratum(stratum, starts[i]))

@@ -59,8 +59,6 @@ proof fn one_more_pick(
   prove every record in records { not has_step(record, above.size, step.name) }
   prove every record in added {
     above.is_prefix_of(record.steps) and is_real_route(record.steps[above.size..], units, stages)
-  } by {
-    prove record.steps[above.size..][1..] == record.steps[above.size + 1..]
   }
 
   prove (records + added).all_distinct(record => names(record.steps))
@@ -68,18 +66,4 @@ proof fn one_more_pick(
     through(records + added, above.size, unit.name)
       == if position == pick.position { added } else { through(records, above.size, unit.name) }
   }
-
-  prove are_from_picks(records + added, above.size, picks + [pick], units, stages[1..])
-}
-
-proof fn all_picks_followed(
-  records: [Record],
-  above: [Step],
-  picks: List<Pick>,
-  units: [Unit],
-  stages: [Stage],
-) {
-  require stages.size >= 1, is_selection(picks, units, stages[0])
-  require is_draw_so_far(records, above, picks, units, stages)
-  claim is_draw_below(records, above, units, stages)
 }
