@@ -95,16 +95,30 @@ Those are ratios of standard errors, averaged as squares over every possible dra
 To avoid lone picks, put the units that are large enough to be certain in a stratum of their own, and set `minimum_per_stratum` to 2 or more, with a sample size to match. The minimum isn't enough by itself, since certain units count toward it. To find one in a sample, look at the `stratum` and `chance` of its records' `steps`.
 
 ## What's proved
-These hold for every call that returns.
-- Each record's inclusion chance is exactly the product of its stage chances, and its weight is exactly 1 over that. This rests on one check at run time, that reducing a fraction leaves no remainder.
-- A stage never picks a unit twice from a list, and picks exactly the sample size, or the whole list if that's shorter. That's proved for `draw`, and not for each source of starts that `draw_with` could be given.
-- The strata's shares add up to the sample size, and each is within the limits that it's given.
-- The chances in a stratum are above 0, add up to exactly its share, and are in proportion to size except where they stop at 1. Working them out always ends, and can't overflow if the sizes add up to an Int.
-- Systematic selection picks each unit from exactly the fraction of the possible starts that its chance says.
+These hold for every call of `draw` that returns or fails, and of `draw_with` whatever starts it's given. The claims are in multistage.stet, and src/rules.stet has their terms.
+- **No member is in a sample twice.** That also holds for a sample that's read from JSON.
+- **A step's chance is the one that its unit was selected with.** Each record's steps lead down the hierarchy, and give each unit's own name, stratum and size. A step's chance is exactly the fraction of its stratum's possible starts that select that unit, under its own stage's sample size and minimum.
+- **A record's inclusion chance is exactly the product of its stage chances,** and its weight is exactly 1 over that.
+- **Each list that's reached gives exactly the sample size,** or all its units if it's shorter. In each stratum they're just the units that one start selects, and none is dropped on the way to the records.
+- **A design is refused exactly when it has one of the faults listed under Calls,** in any list at any stage, whatever the seed.
+
+These are proved of the parts that a draw uses for each list.
+- Every unit is in just one stratum, with the others that have its label. The strata's shares add up to the number to be picked, and each gets at least the minimum, or all its units if it has fewer.
+- The chances in a stratum are above 0, add up to exactly its share, and are in proportion to size except where they stop at 1. They don't depend on the starts. Working them out from the share always ends, and can't overflow if the sizes add up to an Int.
+- A list asks for one start for each stratum, out of all that the stratum has, and its picks are what those starts select.
+
+The proofs stop short of probability. The product is a member's real chance only if the starts are even and independent, and reach each list as the source gave them. That's only tested, and with a seed they're only as even as the standard generator makes them. The proofs take the claims of Stet's own libraries as given, and don't say that a draw never panics.
+
+## What's checked at run time
+Each of these is a panic if it fails.
+- A start is within its range.
+- Reducing a fraction leaves no remainder. The proof that chances are exact rests on this.
 
 ## What's only tested
-- That those parts are given the right sizes, limits and starts, and are put together correctly across strata and stages. Small surveys are drawn in every possible way, to check that no record comes twice, that every member's reported chance is its real one, and that the estimates average to the true total. With a seed, the starts are only as even as the standard generator makes them.
-- That the strata's shares are as near to proportional as their limits allow, and that every stratum is covered.
-- Standard errors, against textbook formulas and against the real spread of 2,000 draws.
-- Refusals, saving, and that fractions are in lowest terms.
+- That every member's reported chance is its real one, and that the estimates average to the true total. Small surveys of two to four stages, with and without minimums, are drawn in every possible way.
+- That `draw` passes on the generator's starts unchanged, and picks members about as often as their chances say, with sizes that add up to as much as 3/4 of the largest Int.
+- That the strata's shares are as near to proportional as their limits allow, and that records are in the hierarchy's order. Draws of up to four stages are compared with a slow model.
+- Which fault a `DesignError` names, and where.
+- All of `estimate_total`, including its refusals. Standard errors are compared with textbook formulas, cases worked by hand and the real spread of 2,000 draws. tests/rough_errors.tests works out each figure in the section on them above.
+- That a saved sample reads back as it was, that one is refused if it splits a group or disagrees about one, and that fractions are in lowest terms.
 - Size: test/large.stet draws from lists of a million members, which takes under a second for each.
