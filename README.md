@@ -65,7 +65,7 @@ demo/main.stet is a three-stage survey of districts, schools and pupils. Run it 
 | `sample.estimate_total(measure)` | Returns the `total` and its `standard_error`. For a subgroup's total, measure the records outside it as 0. |
 | `json.encode(sample)`, `json.decode<Sample>(text)` | Keep a sample until the fieldwork is done. |
 
-`draw` fails with a `DesignError` if there are no stages, a sample size or minimum is below 1, or any list is empty, repeats a name, has a size below 1, has sizes that overflow an Int or has more strata than the sample can cover. It checks every list, so the seed makes no difference. `estimate_total` fails with an `EstimateError` if a measurement is missing or isn't finite. It doesn't adjust for people who didn't answer.
+`draw` fails with a `DesignError` if there are no stages, a sample size or minimum is below 1, or any list is empty, repeats a name, has a size below 1, has sizes that overflow an Int or needs more than the sample size to give each stratum its minimum. It checks every list, so the seed makes no difference. `estimate_total` fails with an `EstimateError` if a measurement is missing or isn't finite. It doesn't adjust for people who didn't answer.
 
 ## How it samples
 1. A list's sample is shared among its strata in proportion to their total sizes, with each getting at least the minimum. A list that's shorter than the sample size is taken whole.
@@ -82,9 +82,9 @@ It uses Brewer's approximation at each stage, so a certain unit adds only the er
 
 | When | The error is | Example | Reported ÷ real |
 |-|-|-|-:|
-| The list's certain units measure about the same for their size as the rest do on average | too low, by about √(certain units + 1) | `Stage(6)` from five firms of size 5,000 that measure 10,000, and sixty of size 10 that measure from 0 to 40 | 0.4 |
+| The list's other picks are all certain, and each measures about as much for its size as the small units do on average | too low, by about √(certain units + 1) | `Stage(6)` from five firms of size 5,000 that measure 10,000, and sixty of size 10 that measure from 0 to 40 | 0.4 |
 | | | `Stage(100)`, with 99 large firms | 0.1 |
-| They measure far more or less for their size | too high | The five large firms measure 100,000 | 6.3 |
+| For their size, they differ from the small units far more than those differ among themselves | too high | The five large firms measure 100,000 | 6.3 |
 | The lone pick's stratum varies more than the others | too low | Eight picks from a stratum that doesn't vary, and one from a stratum that does | 0.2 |
 | Each stratum has one pick, and their means differ | too high | Six regions of three districts, where the districts are 100 apart and the regions' means 200 | 3.8 |
 | | | The means are 1,000 apart | 18.7 |
