@@ -16,12 +16,20 @@ fn saved_record(name: Int, stages: Size, digits: Size, edit rng: random.Rng) -> 
   "[{steps.join(",")}]"
 }
 
+// Each file has about 250 KB, which is spent on records, stages and digits in different ways. None
+// takes as much as a second, and the limit leaves room for a slow machine.
 fn main() {
   var rng = random.new(1)
-  saved = "[{saved_record(0, 3000, 18, edit rng)}]"
-  started = Clock.monotonic()
-  _ = json.decode<Sample>(saved)
-  taken = Clock.monotonic() - started
-  Console.print("{saved.size} bytes read in {taken}")
-  if taken > 5s { panic("reading was too slow") }
+  for records in [10, 3, 1] {
+    for digits in [5000, 300, 18, 2] {
+      stages = 250_000 / records / (2 * digits + 47)
+      saved = List.filled_by(records, name => saved_record(name, stages, digits, edit rng))
+      started = Clock.monotonic()
+      sample = json.decode<Sample>("[{saved.join(",")}]")
+      taken = Clock.monotonic() - started
+      Console.print("{records} records of {stages} stages, with {digits} digits: read in {taken}")
+      if sample.records.size != records { panic("the sample has the wrong size") }
+      if taken > 5s { panic("reading was too slow") }
+    }
+  }
 }
