@@ -60,7 +60,7 @@ pub fn Fraction.to_float(self) -> F64 {
   @numerator.to_integer().divide_to_float(@denominator.to_integer()) else F64.infinity()
 }
 
-fn reduced(numerator: Nat, denominator: Nat) -> Fraction {
+pub fn reduced(numerator: Nat, denominator: Nat) -> Fraction {
   require not numerator.is_zero(), not denominator.is_zero()
   claim result.has_value(numerator.value(), denominator.value())
 

@@ -1,5 +1,6 @@
 // A chosen member, with the steps that led to it.
 
+import big { Nat }
 import ./fraction { Fraction }
 
 // The unit that one stage picked, and the chance that it had once its group had been picked.
@@ -28,14 +29,17 @@ pub fn from_steps(take steps: List<Step>) -> Record {
   require steps.size >= 1
   claim result.steps == old steps
 
-  var chance = Fraction(1, 1)
+  // Reducing is far slower than multiplying, so it's only done once.
+  var numerator = Nat.from_u64(1), denominator = Nat.from_u64(1)
   for i, step in steps {
-    invariant chance.has_value(numerators(steps[..i]), denominators(steps[..i]))
+    invariant numerator.value() == numerators(steps[..i])
+    invariant denominator.value() == denominators(steps[..i])
 
-    chance = chance.times(step.chance)
+    numerator = numerator.mul(step.chance.numerator)
+    denominator = denominator.mul(step.chance.denominator)
   }
 
-  Record { steps, chance }
+  Record { steps, chance: fraction.reduced(numerator, denominator) }
 }
 
 // Returns how many members this record stands for, which is 1 over its chance.
