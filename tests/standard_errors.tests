@@ -177,6 +177,13 @@ test "a variance that's too large for a float is refused" {
   }) fails :too_large
 }
 
+// With measurements of 1 and 3, the variance would be 8.
+test "measurements that are too small to square still have an error" {
+  sample = from_first_starts(group("", 1, 4).parts, [Stage(2)])
+  estimate = sample.estimate_total(record => if record.name() == "0" { 1e-170 } else { 3e-170 })
+  expect estimate.standard_error is some(error) and is_close(error * 1e170, 8.0.sqrt())
+}
+
 test "a census has no error" (survey: TinySurvey, seed: Int) {
   var rng = random.new(seed)
   census = draw(survey.units(), [Stage(4), Stage(3)], seed)
