@@ -184,6 +184,22 @@ test "measurements that are too small to square still have an error" {
   expect estimate.standard_error is some(error) and is_close(error * 1e170, 8.0.sqrt())
 }
 
+// Scaling by a power of 2 rounds nothing, so the answers have to agree exactly.
+test "an estimate and its error don't depend on the unit of measurement" (
+  survey: TinySurvey,
+  seed: Int,
+) {
+  var rng = random.new(seed)
+  sample = draw(survey.units(), survey.stages(), seed)
+  values = Map.of(sample.records, record => (record.path(), F64(rng.between(-9, 9))))
+  plain = sample.estimate_total(record => values[record.path()])
+  for power in -900..=450 by 25 {
+    scaled = sample.estimate_total(record => values[record.path()].ldexp(power))
+    expect scaled.total.ldexp(-power) == plain.total
+    expect scaled.standard_error.map(error => error.ldexp(-power)) == plain.standard_error
+  }
+}
+
 test "a census has no error" (survey: TinySurvey, seed: Int) {
   var rng = random.new(seed)
   census = draw(survey.units(), [Stage(4), Stage(3)], seed)
