@@ -32,7 +32,7 @@ pub fn total(records: [Record], measure: fn(Record) -> F64?) -> Estimate fails E
   }
 
   total = math.exact_sum(weighted.map(record => record.value))
-  standard_error = variance.of_list(weighted).map(squared => squared.sqrt())
+  standard_error = variance.standard_error(weighted)
   if not total.is_finite() or (standard_error is some(error) and not error.is_finite()) {
     fail :too_large
   }

@@ -13,8 +13,18 @@ pub data Weighted { steps: [Step], value: F64 }
 // to that total, if they can tell.
 type Subtotal { step: read Step, total: F64, within: F64? }
 
+// Returns the standard error of the records' total, or none if it can't be told.
+pub fn standard_error(records: [Weighted]) -> F64? {
+  // The squares of tiny values would be 0, so they're scaled up by a power of 2, which is exact.
+  largest = records.max_by(record => record.value.abs()) else panic("a sample has a record")
+  power = max(0, -largest.value.frexp().1)
+  variance =
+    try of_list(records.map(record => Weighted { ..record, value: record.value.ldexp(power) }))
+  variance.sqrt().ldexp(-power)
+}
+
 // Returns the variance of the total of the records from one list, or none if it can't be told.
-pub fn of_list(records: [Weighted]) -> F64? {
+fn of_list(records: [Weighted]) -> F64? {
   // allow(may-not-terminate): each level of the recursion drops a step from every record.
   units = records.chunks_by(record => record.steps[0].name[..]).map(subtotal)
   pooled = variance_per_size(units)

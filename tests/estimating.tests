@@ -1,7 +1,8 @@
 import multistage { EstimateError, Sample, Stage, Unit, draw, draw_with }
 import random
 import ./helpers {
-  DeepList, TinySurvey, deep_stages, deep_units, every_outcome, group, is_close, member_paths,
+  DeepList, TinySurvey, deep_stages, deep_units, every_outcome, group, is_close, lone_member,
+  member_paths,
 }
 
 // Pupils 0 and 2 of Ash have a weight of 8, and pupils 0 and 3 of Oak have one of 4.
@@ -42,6 +43,23 @@ test "a missing or broken measurement is refused" {
 test "a total that's too large is refused even if it has no standard error" {
   sample = draw(group("", 1, 2).parts, [Stage(1)], 0)
   expect sample.estimate_total(_ => each(F64.max_value(), -F64.max_value())) fails :too_large
+}
+
+// Even a measurement of 0 has no value once it's multiplied by an infinite weight.
+test "a weight that's too large for a float is refused" {
+  var units = List<Unit>()
+  for depth in 0..17 {
+    large = Unit { name: "large", size: Int.max_value() - 1, parts: lone_member(depth) }
+    units = [Unit { name: "small", parts: units }, large]
+  }
+
+  sample = draw_with(
+    [Unit { name: "a", parts: units }, Unit { name: "b", parts: lone_member(17) }],
+    [Stage(2)] + List.filled(17, Stage(1)),
+    _ => 0,
+  )
+  measurement = each(0.0, 1.0)
+  expect sample.estimate_total(_ => measurement) fails :too_large
 }
 
 test "each record is measured once, in order" {

@@ -84,6 +84,6 @@ pub fn deep_units(lists: [DeepList]) -> List<Unit> {
 
 pub fn deep_stages(lists: [DeepList]) -> List<Stage> { lists.map(list => Stage(4, list.minimum)) }
 
-fn lone_member(levels: Int) -> List<Unit> {
+pub fn lone_member(levels: Int) -> List<Unit> {
   if levels == 0 { [] } else { [Unit { name: "only", parts: lone_member(levels - 1) }] }
 }
