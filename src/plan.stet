@@ -65,11 +65,17 @@ pub fn strata_of(units: [Unit], stage: Stage) -> List<Stratum> {
 
 fn lay_out(units: [Unit], positions: [Size], share: Size) -> Stratum {
   proved require positions.all_distinct(position => position)
+  require 1 <= share <= positions.size
+  require positions.all(position => position < units.size and units[position].size >= 1)
+  require positions.sum(position => units[position].size) <= Int.max_value()
   claim result.positions == positions and result.share == share
   claim every i, position in positions {
     position < units.size
       and result.lengths[i] == min(units[position].size * result.scale.rate, result.scale.whole)
   }
+
+  claim terminates
+  claim never panics
 
   sizes = positions.map(position => Measure(units[position].size))
   scale = scale_for(sizes, share)

@@ -2,6 +2,7 @@
 
 import multistage { Stage, Unit, draw, draw_with }
 import random
+import ./helpers { is_close }
 
 // Four units with 1, 2, 3 and 4 times this size, each of which has the same parts.
 fn one_to_four(size: Int, parts: [Unit] = []) -> List<Unit> {
@@ -73,4 +74,31 @@ test "a huge weight counts in full" {
   units = [Unit { name: "small" }, Unit { name: "large", size }]
   sample = draw_with(units, [Stage(1)], _ => 0)
   expect sample.estimate_total(_ => 2.0).total == 2.0 * F64(size + 1)
+}
+
+test "a unit is certain even if its size times the sample size would overflow" {
+  units = [Unit { name: "giant", size: Int.max_value() - 10 }] + one_to_four(1)
+  records = draw_with(units, [Stage(3)], _ => 0).records
+  expect records.map(record => "{record.name()} {record.chance}") == ["giant 1", "1 1/5", "3 3/5"]
+}
+
+// No claim says that a whole draw never panics.
+test "a sound list is drawn at the limits of its sizes, its stage and its starts" (seed: Int) {
+  var rng = random.new(seed), left = Int.max_value()
+  count = rng.between(1, 8)
+  units = List.filled_by(count, i => {
+    most = left - (count - 1 - i)
+    size = [1, rng.between(1, most), most][rng.below(3)]
+    left -= size
+    Unit { name: "{i}", size, stratum: "{rng.below(2)}" }
+  })
+
+  for stage in [Stage(2), Stage(3), Stage(5, 2), Stage(Int.max_value(), Int.max_value())] {
+    sample = draw_with(units, [stage], n => [0, n - 1][rng.below(2)])
+    expect sample.records.size == min(stage.sample_size, count)
+
+    // Measuring each unit by its size gives the total size, whatever was picked.
+    estimate = sample.estimate_total(record => F64(record.steps[0].size))
+    expect is_close(estimate.total, F64(Int.max_value() - left))
+  }
 }
