@@ -1,4 +1,6 @@
 import multistage { Fraction, Sample, Stage, Unit, draw, draw_with }
+import sim
+import tasks
 import ./helpers {
   DeepList, TinySurvey, deep_stages, deep_units, every_outcome, group, member_paths,
 }
@@ -52,6 +54,15 @@ test "a fault is refused whatever the seed, even in a group that's unlikely to b
 ) {
   schools = [group("Ash", 1_000_000, 5), group("Elm", 1, 0)]
   expect draw(schools, [Stage(1), Stage(1)], seed) fails :empty_list(["Elm"])
+}
+
+// Wrapping it around would hide a source that favors some starts, such as one from 0 to n.
+test "a start outside its range is a panic" {
+  sim.allow_panics(1)
+  start = each(-1, 3)
+  expect tasks.isolated(
+    () => draw_with(group("", 1, 3).parts, [Stage(1)], _ => start)
+  ) fails tasks.StopReport { .. }
 }
 
 test "a chance stays exact when it outgrows an Int" {
