@@ -58,7 +58,7 @@ demo/main.stet is a three-stage survey of districts, schools and pupils. Run it 
 |-|-|
 | `Unit { name, size, stratum, parts }` | A group or a member. Only the name is required, and the size is 1 by default. A `List<Unit>` can be read by `json.decode`. |
 | `Stage(sample_size)` | How many units to pick from **each** list that the stage reaches. `Stage(10, minimum_per_stratum: 2)` gives small strata more than the usual 1. |
-| `draw(units, stages, seed)` | Returns a `Sample`. The same seed gives the same sample. |
+| `draw(units, stages, seed)` | Returns a `Sample`. The same seed gives the same sample. It mustn't be a seed that also ordered or chose the units. |
 | `draw_with(units, stages, start_below)` | The same, with your own random numbers, as in `n => Random.below(n)`. |
 | `sample.records` | The chosen records, in the hierarchy's order. Each has `name()`, `path()`, `chance`, `weight()`, and `steps`, which gives each stage's `name`, `stratum`, `size` and `chance`. |
 | `Fraction` | A chance or a weight, exact at any length. It prints as `3/40`, and has `numerator`, `denominator` and `to_float()`. |
@@ -76,7 +76,15 @@ demo/main.stet is a three-stage survey of districts, schools and pupils. Run it 
 ## How far to trust a standard error
 It uses Brewer's approximation at each stage, so a certain unit adds only the error of the sample inside it, and a census has none. It can be none if the first stage picked just one unit, since there's nothing to compare. **In two cases it can be many times too low or too high,** with no limit either way, and nothing in the estimate warns you. The total stays unbiased in both.
 
-**A list that's in a telling order.** Each list is treated as being in random order. If it's sorted by something related to the measurement, the error is usually too high: 3.2 times the real one for ten picks from the numbers 0 to 99. If it has a pattern that repeats in step with the picks, the error is too low, and can be 0. Shuffling the list before you draw avoids both.
+**A list that's in a telling order.** Each list is treated as being in random order. If it's sorted by something related to the measurement, the error is usually too high: 3.2 times the real one for ten picks from the numbers 0 to 99. If it has a pattern that repeats in step with the picks, the error is too low, and can be 0. Shuffling the list before you draw avoids both. Use one generator for the shuffle and the draw:
+
+```stet
+var rng = random.new(seed)
+rng.shuffle(edit schools)
+sample = multistage.draw_with(schools, [Stage(4), Stage(2)], n => rng.below(n))
+```
+
+**Don't give `draw` the seed that shuffled the list.** Its starts would repeat the shuffle's numbers, so the reported chances would be wrong and the total biased. Of three equal units, one is then picked 2/3 of the time, and still reports 1/3.
 
 **A lone pick.** That's the only pick in its stratum whose chance is below 1, at any stage, even if certain units were picked beside it. It has nothing of its own kind to be compared with, so it's taken to vary as much, for its size, as all the picks in its list do, including the certain ones. So is a certain group whose own sample gives no error, as when it has one pick.
 

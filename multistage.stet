@@ -22,7 +22,8 @@ pub type EstimateError = estimate.EstimateError
 
 // Picks from `units` at the first stage, from the parts of each unit that was picked at the second,
 // and so on. The same seed gives the same sample. Choose it at random and draw once, since the
-// chances don't hold for a sample that was kept for its looks.
+// chances don't hold for a sample that was kept for its looks. Nor do they if the same seed
+// shuffled or chose the units, so give `draw_with` the generator that did that.
 pub fn draw(units: [Unit], stages: [Stage], seed: Int) -> Sample fails DesignError {
   claim succeeds == is_sound(units, stages)
   claim if succeeds { is_sample_of(result, units, stages) }
