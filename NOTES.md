@@ -6,6 +6,7 @@
 - **What if a group has fewer units than the sample size?** All of them are taken, and the shortfall isn't made up elsewhere, since that would make one group's chances depend on which others were chosen.
 - **May a unit have a size of 0, or a group have nothing in it?** Both are refused, since either could silently leave people out of every total.
 - **Should a lone pick get a standard error at all?** The only uncertain pick in a stratum borrows its variance from the rest of its list, which can be many times too low or too high (README.md has the cases). It's still given, since the spec asks for approximate errors and one pick from each stratum is a common design. The safer choice is to give none, or to make the caller ask for a borrowed one.
+- **Is Brewer's approximation the one that's wanted?** The spec names none. It's several times too high where nearly certain units differ from the rest of their stratum (README.md has a case). Deville's gives such units little say, and is about right in that case, though not where only one or two other units are picked. It would change most standard errors for unequal chances.
 - **May the sample that a seed gives be changed, once?** `draw` uses the standard generator's numbers for its seed, so a caller who shuffles with the same seed silently gets wrong chances. README.md warns of that and gives a safe way. Scrambling the seed inside `draw` would remove the trap, but no earlier sample could then be drawn again from its seed.
 
 ## Rules that must always hold

@@ -74,7 +74,7 @@ demo/main.stet is a three-stage survey of districts, schools and pupils. Run it 
 4. The next stage does the same in each unit that was picked. The last stage's units are the records.
 
 ## How far to trust a standard error
-It uses Brewer's approximation at each stage, so a certain unit adds only the error of the sample inside it, and a census has none. It can be none if the first stage picked just one unit, since there's nothing to compare. **In two cases it can be many times too low or too high,** with no limit either way, and nothing in the estimate warns you. The total stays unbiased in both.
+It uses Brewer's approximation at each stage, so a certain unit adds only the error of the sample inside it, and a census has none. It can be none if the first stage picked just one unit, since there's nothing to compare. **In three cases it can be many times too low or too high,** with no limit either way, and nothing in the estimate warns you. The total stays unbiased in all three.
 
 **A list that's in a telling order.** Each list is treated as being in random order. If it's sorted by something related to the measurement, the error is usually too high: 3.2 times the real one for ten picks from the numbers 0 to 99. If it has a pattern that repeats in step with the picks, the error is too low, and can be 0. Shuffling the list before you draw avoids both. Use one generator for the shuffle and the draw:
 
@@ -85,6 +85,8 @@ sample = multistage.draw_with(schools, [Stage(4), Stage(2)], n => rng.below(n))
 ```
 
 **Don't give `draw` the seed that shuffled the list.** Its starts would repeat the shuffle's numbers, so the reported chances would be wrong and the total biased. Of three equal units, one is then picked 2/3 of the time, and still reports 1/3.
+
+**Units that are nearly certain.** They add little real error, but the other picks in their stratum are compared with them. If they measure much more or less for their size, the error is too high, even in a shuffled list. It's about 3 times the real one for `Stage(15)` from five firms of size 59 that measure 1,180, and sixty of size 10 that measure from 0 to 40. Giving the large units a stratum of their own avoids that.
 
 **A lone pick.** That's the only pick in its stratum whose chance is below 1, at any stage, even if certain units were picked beside it. It has nothing of its own kind to be compared with, so it's taken to vary as much, for its size, as all the picks in its list do, including the certain ones. So is a certain group whose own sample gives no error, as when it has one pick.
 

@@ -1,9 +1,9 @@
 // The cases in which README.md says that a standard error is far off, and by how much.
 
 import math
-import multistage { Stage, Unit }
+import multistage { Fraction, Stage, Unit, draw_with }
 import random
-import ./helpers { every_outcome, is_close }
+import ./helpers { Outcome, every_outcome, is_close }
 
 // A member's name ends with its measurement.
 fn members(measurements: [Int], size: Int = 1, stratum: Str = "") -> List<Unit> {
@@ -16,10 +16,12 @@ fn members(measurements: [Int], size: Int = 1, stratum: Str = "") -> List<Unit> 
 
 data Errors { reported: F64, real: F64 }
 
-// Each of these standard errors is the root of a mean square over every possible draw.
-fn errors_of(units: [Unit], stages: [Stage]) -> Errors {
+fn errors_of(units: [Unit], stages: [Stage]) -> Errors { errors_over(every_outcome(units, stages)) }
+
+// Each of these standard errors is the root of a mean square over the draws.
+fn errors_over(outcomes: [Outcome]) -> Errors {
   var reported = 0.0, mean = 0.0, totals = List<(F64, F64)>()
-  for outcome in every_outcome(units, stages) {
+  for outcome in outcomes {
     estimate = outcome.sample.estimate_total(record => record.name().cut('=').1?.to_float())
     probability = outcome.probability.to_float()
     reported += probability * (estimate.standard_error else panic("there are two picks")).powi(2)
@@ -33,10 +35,10 @@ fn errors_of(units: [Unit], stages: [Stage]) -> Errors {
 
 fn Errors.ratio(self) -> Text { (@reported / @real).to_fixed(1) }
 
-// Large firms of size 5,000, and sixty of size 10 that measure from 0 to 40.
-fn firms(large: Size, measurement: Int) -> List<Unit> {
+// Some large firms, and sixty of size 10 that measure from 0 to 40.
+fn firms(large: Size, measurement: Int, size: Int = 5000, stratum: Str = "") -> List<Unit> {
   var rng = random.new(1)
-  members(List.filled(large, measurement), 5000)
+  members(List.filled(large, measurement), size, stratum)
     + members(List.filled_by(60, _ => rng.between(0, 40)), 10)
 }
 
@@ -94,4 +96,23 @@ test "the error is too high for a sorted list, and too low for one that repeats 
 
   repeating = errors_of(members(List.filled_by(100, i => i % 10)), [Stage(10)])
   expect repeating.reported == 0.0 and repeating.real > 280.0
+}
+
+// There are too many orders to try them all, so this is only known to about 2%.
+fn ratio_when_shuffled(units: [Unit], stage: Stage) -> F64 {
+  var rng = random.new(1), shuffled = copy units
+  draws = 4000
+  errors = errors_over(List.filled_by(draws, _ => {
+    rng.shuffle(edit shuffled)
+    sample = draw_with(shuffled, [stage], n => rng.below(n))
+    Outcome { sample, probability: Fraction(1, draws) }
+  }))
+
+  errors.reported / errors.real
+}
+
+// The large firms have chances of 177/179, and measure ten times as much for their size.
+test "nearly certain units make the error too high, unless they have a stratum of their own" {
+  expect 3.0 < ratio_when_shuffled(firms(5, 1180, 59), Stage(15)) < 3.4
+  expect 0.95 < ratio_when_shuffled(firms(5, 1180, 59, "large"), Stage(15)) < 1.05
 }
