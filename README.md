@@ -56,7 +56,7 @@ demo/main.stet is a three-stage survey of districts, schools and pupils. Run it 
 ## Calls
 | Name | What it is |
 |-|-|
-| `Unit { name, size, stratum, parts }` | A group or a member. Only the name is required, and the size is 1 by default. A `List<Unit>` can be read by `json.decode`. |
+| `Unit { name, size, stratum, parts }` | A group or a member. Only the name is required, and the size is 1 by default. Read a `List<Unit>` with `json.decode_strict`, since `json.decode` silently skips a misspelled `size` or `stratum`. |
 | `Stage(sample_size)` | How many units to pick from **each** list that the stage reaches. `Stage(10, minimum_per_stratum: 2)` gives small strata more than the usual 1. |
 | `draw(units, stages, seed)` | Returns a `Sample`. The same seed gives the same sample. It mustn't be a seed that also ordered or chose the units. |
 | `draw_with(units, stages, start_below)` | The same, with your own random numbers, as in `n => Random.below(n)`. |
