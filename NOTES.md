@@ -8,6 +8,8 @@
 - **Should a lone pick get a standard error at all?** The only uncertain pick in a stratum borrows its variance from the rest of its list, which can be many times too low or too high (README.md has the cases). It's still given, since the spec asks for approximate errors and one pick from each stratum is a common design. The safer choice is to give none, or to make the caller ask for a borrowed one.
 - **Is Brewer's approximation the one that's wanted?** The spec names none. It's several times too high where nearly certain units differ from the rest of their stratum (README.md has a case). Deville's gives such units little say, and is about right in that case, though not where only one or two other units are picked. It would change most standard errors for unequal chances.
 - **May the sample that a seed gives be changed, once?** `draw` uses the standard generator's numbers for its seed, so a caller who shuffles with the same seed silently gets wrong chances. README.md warns of that and gives a safe way. Scrambling the seed inside `draw` would remove the trap, but no earlier sample could then be drawn again from its seed.
+- **Should a saved sample notice that it's been edited?** It doesn't, so deleting one of two records can halve a total, and changing a chance changes its weight. Saving a count and a checksum would catch accidents, but would change the format of files that users may already have.
+- **May the number of stages be limited?** The spec gives no limit, so there's none. But the time to read a saved record grows with the square of its length, and estimating from one of half a million stages, a file of 24 MB, runs out of stack. That only matters if samples come from strangers.
 
 ## Rules that must always hold
 1. No unit is picked twice.
@@ -23,4 +25,4 @@
 - Units are selected in the order given, and each stratum has a random start of its own.
 - The sizes in one list have to add up to no more than the largest Int.
 - An estimate whose total or variance overflows a float is refused.
-- A saved sample is refused if it repeats a record, splits a group's records or disagrees with itself about a group. Records that were deleted from it by hand aren't noticed, and lower its totals.
+- A saved sample is refused if it repeats a record, splits a group's records or disagrees with itself about a group.

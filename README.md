@@ -63,7 +63,7 @@ demo/main.stet is a three-stage survey of districts, schools and pupils. Run it 
 | `sample.records` | The chosen records, in the hierarchy's order. Each has `name()`, `path()`, `chance`, `weight()`, and `steps`, which gives each stage's `name`, `stratum`, `size` and `chance`. |
 | `Fraction` | A chance or a weight, exact at any length. It prints as `3/40`, and has `numerator`, `denominator` and `to_float()`. |
 | `sample.estimate_total(measure)` | Returns the `total` and its `standard_error`. For a subgroup's total, measure the records outside it as 0. |
-| `json.encode(sample)`, `json.decode<Sample>(text)` | Keep a sample until the fieldwork is done. |
+| `json.encode(sample)`, `json.decode<Sample>(text)` | Keep a sample until the fieldwork is done. The file is trusted, so a record that's deleted from it, or a chance that's edited, silently changes the totals. |
 
 `draw` fails with a `DesignError` if there are no stages, a sample size or minimum is below 1, or any list is empty, repeats a name, has a size below 1, has sizes that overflow an Int or needs more than the sample size to give each stratum its minimum. It checks every list, so the seed makes no difference. `estimate_total` fails with an `EstimateError` if a measurement is missing or isn't finite. It doesn't adjust for people who didn't answer.
 
@@ -128,7 +128,8 @@ Each of these is a panic if it fails.
 - That every member's reported chance is its real one, and that the estimates average to the true total. Small surveys of two to four stages, with and without minimums, are drawn in every possible way.
 - That `draw` passes on the generator's starts unchanged, and picks members about as often as their chances say, with sizes that add up to as much as 3/4 of the largest Int.
 - That the strata's shares are as near to proportional as their limits allow, and that records are in the hierarchy's order. Draws of up to four stages are compared with a slow model.
+- That a draw doesn't panic at the limits of its sizes, stages and starts.
 - Which fault a `DesignError` names, and where.
 - All of `estimate_total`, including its refusals. Standard errors are compared with textbook formulas, cases worked by hand and the real spread of 2,000 draws. tests/rough_errors.tests works out each figure in the section on them above.
 - That a saved sample reads back as it was, that one is refused if it splits a group or disagrees about one, and that fractions are in lowest terms.
-- Size: test/large.stet draws from lists of a million members, which takes under a second for each.
+- Size: test/large.stet draws from lists of a million members, which takes under a second for each. test/long_chances.stet times the reading of saved samples that have thousands of stages or digits.
