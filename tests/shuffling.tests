@@ -1,14 +1,14 @@
-// The right and the wrong way to shuffle a list before a draw, as README.md gives them.
+// The chances have to be real even if the draw's seed also ordered or chose the units.
 
 import multistage { Sample, Stage, draw, draw_with }
 import random
 import ./helpers { group }
 
-// Whether units 0, 1 and 2 were each picked about this often.
-fn has_chances(samples: [Sample], chances: [F64]) -> Bool {
-  [0, 1, 2].all(unit => {
-    picked = samples.count(sample => sample.records[0].name() == "{unit}")
-    (F64(picked) / F64(samples.size) - chances[unit]).abs() < 0.03
+// Whether each of this many units was picked about as often as the others.
+fn are_picked_evenly(samples: [Sample], count: Size) -> Bool {
+  group("", 1, count).parts.all(unit => {
+    picked = samples.count(sample => sample.records[0].name() == unit.name)
+    (F64(picked) / F64(samples.size) - 1.0 / F64(count)).abs() < 0.03
   })
 }
 
@@ -19,15 +19,16 @@ test "chances are real if the draw goes on with the generator that shuffled" {
     draw_with(units, [Stage(1)], n => rng.below(n))
   })
 
-  expect has_chances(samples, [1.0 / 3.0, 1.0 / 3.0, 1.0 / 3.0])
+  expect are_picked_evenly(samples, 3)
 }
 
-test "they aren't if the draw starts again from the shuffle's seed" {
+test "chances are real if the draw is given the seed that shuffled" {
+  count = each(2, 3)
   samples = List.filled_by(3000, seed => {
-    var rng = random.new(seed), units = group("", 1, 3).parts
+    var rng = random.new(seed), units = group("", 1, count).parts
     rng.shuffle(edit units)
     draw(units, [Stage(1)], seed)
   })
 
-  expect has_chances(samples, [1.0 / 6.0, 1.0 / 6.0, 2.0 / 3.0])
+  expect are_picked_evenly(samples, count)
 }
