@@ -1,6 +1,6 @@
 // The chances have to be real even if the draw's seed also ordered or chose the units.
 
-import multistage { Sample, Stage, draw, draw_with }
+import multistage { Sample, Stage, Unit, draw, draw_with }
 import random
 import ./helpers { group }
 
@@ -31,4 +31,39 @@ test "chances are real if the draw is given the seed that shuffled" {
   })
 
   expect are_picked_evenly(samples, count)
+}
+
+// The ways in which a study gets a standard generator from its seed.
+type Source = plain | stream(Int) | next_seed | seeded_by_plain
+
+fn Source.generator(self, seed: Int) -> random.Rng {
+  var plain = random.new(seed)
+  match self {
+    :plain => plain
+    :stream(index) => random.stream(seed, index)
+    :next_seed => random.new(seed + 1)
+    :seeded_by_plain => random.new(plain.next())
+  }
+}
+
+// If they're independent, nothing that a caller does with those numbers can change the chances.
+test "no start of a draw is related to a number that the standard generator gives for its seed" {
+  source = each(Source.plain, :stream(1), :stream(2), :next_seed, :seeded_by_plain)
+  members = List.filled_by(9, i => Unit { name: "{i}", stratum: "{i / 3}" })
+  groups = List.filled_by(3, i => Unit { name: "{i}", parts: members })
+
+  // Each start picks one of three units, and each number is one of three, so there are nine pairs.
+  var pairs = Map<(Int, Int, Text, Int), Int>()
+  draws = 3000
+  for seed in 0..draws {
+    records = draw(groups, [Stage(1), Stage(3)], seed).records
+    picks = [records[0].steps[0].name] + records.map(record => record.steps[1].name)
+    var rng = source.generator(seed)
+    for turn in 0..8 {
+      number = rng.below(3)
+      for start, name in picks { pairs.increment((start, turn, name, number)) }
+    }
+  }
+
+  expect pairs.values().all(times => (F64(times) / F64(draws) - 1.0 / 9.0).abs() < 0.03)
 }
