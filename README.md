@@ -39,16 +39,16 @@ fn main() {
 That prints:
 
 ```text
-Ash, pupil 205: chance 1/300, weight 300
-Ash, pupil 505: chance 1/300, weight 300
-Elm, pupil 47: chance 1/75, weight 75
-Elm, pupil 97: chance 1/75, weight 75
-Fir, pupil 75: chance 1/75, weight 75
-Fir, pupil 150: chance 1/75, weight 75
-Yew, pupil 47: chance 1/150, weight 150
-Yew, pupil 107: chance 1/150, weight 150
+Ash, pupil 57: chance 1/300, weight 300
+Ash, pupil 357: chance 1/300, weight 300
+Elm, pupil 20: chance 1/75, weight 75
+Elm, pupil 70: chance 1/75, weight 75
+Fir, pupil 51: chance 1/75, weight 75
+Fir, pupil 126: chance 1/75, weight 75
+Bay, pupil 36: chance 1/150, weight 150
+Bay, pupil 126: chance 1/150, weight 150
 5175 books
-standard error 753
+standard error 759
 ```
 
 demo/main.stet is a three-stage survey of districts, schools and pupils. Run it with `stet run demo/main.stet`.
@@ -58,8 +58,8 @@ demo/main.stet is a three-stage survey of districts, schools and pupils. Run it 
 |-|-|
 | `Unit { name, size, stratum, parts }` | A group or a member. Only the name is required, and the size is 1 by default. Read a `List<Unit>` with `json.decode_strict`, since `json.decode` silently skips a misspelled `size` or `stratum`. |
 | `Stage(sample_size)` | How many units to pick from **each** list that the stage reaches. `Stage(10, minimum_per_stratum: 2)` gives small strata more than the usual 1. |
-| `draw(units, stages, seed)` | Returns a `Sample`. The same seed gives the same sample. It mustn't be a seed that also ordered or chose the units. |
-| `draw_with(units, stages, start_below)` | The same, with your own random numbers, as in `n => Random.below(n)`. |
+| `draw(units, stages, seed)` | Returns a `Sample`. The same seed gives the same sample. The chances are real even if that seed, in the standard generator, also ordered or chose the units. |
+| `draw_with(units, stages, start_below)` | The same, with your own random numbers, as in `n => Random.below(n)`. They're used as they are, so they mustn't repeat numbers that ordered or chose the units. |
 | `sample.records` | The chosen records, in the hierarchy's order. Each has `name()`, `path()`, `chance`, `weight()`, and `steps`, which gives each stage's `name`, `stratum`, `size` and `chance`. |
 | `Fraction` | A chance or a weight, exact at any length. It prints as `3/40`, and has `numerator`, `denominator` and `to_float()`. |
 | `sample.estimate_total(measure)` | Returns the `total` and its `standard_error`. For a subgroup's total, measure the records outside it as 0. |
@@ -76,15 +76,13 @@ demo/main.stet is a three-stage survey of districts, schools and pupils. Run it 
 ## How far to trust a standard error
 It uses Brewer's approximation at each stage, so a certain unit adds only the error of the sample inside it, and a census has none. It can be none if the first stage picked just one unit, since there's nothing to compare. **In three cases it can be many times too low or too high,** with no limit either way, and nothing in the estimate warns you. The total stays unbiased in all three.
 
-**A list that's in a telling order.** Each list is treated as being in random order. If it's sorted by something related to the measurement, the error is usually too high: 3.2 times the real one for ten picks from the numbers 0 to 99. If it has a pattern that repeats in step with the picks, the error is too low, and can be 0. Shuffling the list before you draw avoids both. Use one generator for the shuffle and the draw:
+**A list that's in a telling order.** Each list is treated as being in random order. If it's sorted by something related to the measurement, the error is usually too high: 3.2 times the real one for ten picks from the numbers 0 to 99. If it has a pattern that repeats in step with the picks, the error is too low, and can be 0. Shuffling the list before you draw avoids both. One seed will do for the shuffle and the draw, since `draw` scrambles it:
 
 ```stet
 var rng = random.new(seed)
 rng.shuffle(edit schools)
-sample = multistage.draw_with(schools, [Stage(4), Stage(2)], n => rng.below(n))
+sample = multistage.draw(schools, [Stage(4), Stage(2)], seed)
 ```
-
-**Don't give `draw` the seed that shuffled the list.** Its starts would repeat the shuffle's numbers, so the reported chances would be wrong and the total biased. Of three equal units, one is then picked 2/3 of the time, and still reports 1/3.
 
 **Units that are nearly certain.** They add little real error, but the other picks in their stratum are compared with them. If they measure much more or less for their size, the error is too high, even in a shuffled list. It's about 3 times the real one for `Stage(15)` from five firms of size 59 that measure 1,180, and sixty of size 10 that measure from 0 to 40. Giving the large units a stratum of their own avoids that.
 
@@ -127,6 +125,7 @@ Each of these is a panic if it fails.
 ## What's only tested
 - That every member's reported chance is its real one, and that the estimates average to the true total. Small surveys of two to four stages, with and without minimums, are drawn in every possible way.
 - That `draw` passes on the generator's starts unchanged, and picks members about as often as their chances say, with sizes that add up to as much as 3/4 of the largest Int.
+- That `draw`'s starts are unrelated to the numbers that the standard generator gives for the same seed.
 - That the strata's shares are as near to proportional as their limits allow, and that records are in the hierarchy's order. Draws of up to four stages are compared with a slow model.
 - That a draw doesn't panic at the limits of its sizes, stages and starts.
 - Which fault a `DesignError` names, and where.

@@ -3,6 +3,7 @@
 pub module
 
 import random
+import xxh
 import ./src/design { is_sound }
 import ./src/estimate
 import ./src/fraction
@@ -22,13 +23,15 @@ pub type EstimateError = estimate.EstimateError
 
 // Picks from `units` at the first stage, from the parts of each unit that was picked at the second,
 // and so on. The same seed gives the same sample. Choose it at random and draw once, since the
-// chances don't hold for a sample that was kept for its looks. Nor do they if the same seed
-// shuffled or chose the units, so give `draw_with` the generator that did that.
+// chances don't hold for a sample that was kept for its looks. They do hold if the same seed, in
+// the standard generator, shuffled or chose the units.
 pub fn draw(units: [Unit], stages: [Stage], seed: Int) -> Sample fails DesignError {
   claim succeeds == is_sound(units, stages)
   claim if succeeds { is_sample_of(result, units, stages) }
 
-  var rng = random.new(seed)
+  // The seed is scrambled so that the starts don't repeat numbers that the caller got from it. Any
+  // change to this text changes every seed's sample.
+  var rng = random.new(xxh.xxh64("multistage draw {seed}"))
   draw_with(units, stages, n => rng.below(n))
 }
 

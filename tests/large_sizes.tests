@@ -2,6 +2,7 @@
 
 import multistage { Stage, Unit, draw, draw_with }
 import random
+import xxh
 import ./helpers { is_close }
 
 // Four units with 1, 2, 3 and 4 times this size, each of which has the same parts.
@@ -34,11 +35,11 @@ test "however large the sizes are, seeds pick each member about as often as its 
 }
 
 // Counting can't see a start that has lost its last digits, or a bias of less than a few percent.
-test "a seed's starts are exactly the standard generator's" (seed: Int) {
+test "a seed's starts are exactly the standard generator's for the scrambled seed" (seed: Int) {
   size = each(magnitudes)
   firms = one_to_four(size, one_to_four(size))
   stages = [Stage(2), Stage(2)]
-  var rng = random.new(seed)
+  var rng = random.new(xxh.xxh64("multistage draw {seed}"))
   expect draw(firms, stages, seed) == draw_with(firms, stages, n => rng.below(n))
 }
 
