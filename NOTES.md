@@ -7,7 +7,6 @@
 - **May a unit have a size of 0, or a group have nothing in it?** Both are refused, since either could silently leave people out of every total.
 - **Should a lone pick get a standard error at all?** The only uncertain pick in a stratum borrows its variance from the rest of its list, which can be many times too low or too high (README.md has the cases). It's still given, since the spec asks for approximate errors and one pick from each stratum is a common design. The safer choice is to give none, or to make the caller ask for a borrowed one.
 - **Is Brewer's approximation the one that's wanted?** The spec names none. It's several times too high where nearly certain units differ from the rest of their stratum (README.md has a case). Deville's gives such units little say, and is about right in that case, though not where only one or two other units are picked. It would change most standard errors for unequal chances.
-- **Should a saved sample notice that it's been edited?** It doesn't, so deleting one of two records can halve a total, and changing a chance changes its weight. Saving a count and a checksum would catch accidents, but would change the format of files that users may already have.
 - **May the number of stages be limited?** The spec gives no limit, so there's none. But the time to read a saved record grows with the square of its length, and estimating from one of half a million stages, a file of 24 MB, runs out of stack. That only matters if samples come from strangers.
 
 ## Rules that must always hold
@@ -17,6 +16,7 @@
 4. I get as many units as I asked for from each list, or all of them if there are fewer.
 5. Averaged over every possible sample, the estimated total is the true total.
 6. A list or a measurement that would spoil the estimate is refused, and whether a list is refused doesn't depend on luck.
+7. A newly saved sample reads back exactly as it was drawn, or is refused. One that an earlier version saved still opens.
 
 ## Other rules
 - A stratum belongs to its list, so the same label in two lists names two strata.
@@ -26,3 +26,4 @@
 - The sizes in one list have to add up to no more than the largest Int.
 - An estimate whose total or variance overflows a float is refused.
 - A saved sample is refused if it repeats a record, splits a group's records or disagrees with itself about a group.
+- A saved chance that's respelled, such as 2/4 for 1/2, is no edit, since it reads back the same.

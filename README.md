@@ -63,7 +63,7 @@ demo/main.stet is a three-stage survey of districts, schools and pupils. Run it 
 | `sample.records` | The chosen records, in the hierarchy's order. Each has `name()`, `path()`, `chance`, `weight()`, and `steps`, which gives each stage's `name`, `stratum`, `size` and `chance`. |
 | `Fraction` | A chance or a weight, exact at any length. It prints as `3/40`, and has `numerator`, `denominator` and `to_float()`. |
 | `sample.estimate_total(measure)` | Returns the `total` and its `standard_error`. For a subgroup's total, measure the records outside it as 0. |
-| `json.encode(sample)`, `json.decode<Sample>(text)` | Keep a sample until the fieldwork is done. The file is trusted, so a record that's deleted from it, or a chance that's edited, silently changes the totals. |
+| `json.encode(sample)`, `json.decode<Sample>(text)` | Keep a sample until the fieldwork is done. A file that's been edited is refused. |
 
 `draw` fails with a `DesignError` if there are no stages, a sample size or minimum is below 1, or any list is empty, repeats a name, has a size below 1, has sizes that overflow an Int or needs more than the sample size to give each stratum its minimum. It checks every list, so the seed makes no difference. `estimate_total` fails with an `EstimateError` if a measurement is missing or isn't finite. It doesn't adjust for people who didn't answer.
 
@@ -72,6 +72,13 @@ demo/main.stet is a three-stage survey of districts, schools and pupils. Run it 
 2. In a stratum, chances are in proportion to size. A unit whose chance would reach 1 is taken with certainty, and the others' are worked out again, until none is too large.
 3. Units are picked at even steps from a random start, in the order that you listed them.
 4. The next stage does the same in each unit that was picked. The last stage's units are the records.
+
+## Saved samples
+A sample's JSON has its records and a checksum. Reading it fails if a record was deleted, added or moved, or if a name, stratum, size or chance was changed. Spacing, escapes and the order of keys make no difference.
+- **The checksum guards against accidents, and doesn't stop a forger,** who can work out a new one.
+- **A stranger's file with a vast number of stages can stall or stop its reader.** Stages have no limit. The time to read a record grows with the square of its length, and estimating from one with half a million stages runs out of stack.
+- A file from an earlier version, which is a bare list of records, still opens. It has no checksum, so it's only refused if it's malformed or contradicts itself. Save it again to give it one.
+- Only JSON has the checksum. A sample that you save in another format, inside a type of your own, has none.
 
 ## How far to trust a standard error
 It uses Brewer's approximation at each stage, so a certain unit adds only the error of the sample inside it, and a census has none. It can be none if the first stage picked just one unit, since there's nothing to compare. **In three cases it can be many times too low or too high,** with no limit either way, and nothing in the estimate warns you. The total stays unbiased in all three.
@@ -130,5 +137,5 @@ Each of these is a panic if it fails.
 - That a draw doesn't panic at the limits of its sizes, stages and starts.
 - Which fault a `DesignError` names, and where.
 - All of `estimate_total`, including its refusals. Standard errors are compared with textbook formulas, cases worked by hand and the real spread of 2,000 draws. tests/rough_errors.tests works out each figure in the section on them above.
-- That a saved sample reads back as it was, that one is refused if it splits a group or disagrees about one, and that fractions are in lowest terms.
+- That a saved sample reads back as it was, in either form, that one is refused if it was edited, splits a group or disagrees about one, and that fractions are in lowest terms.
 - Size: test/large.stet draws from lists of a million members, which takes under a second for each. test/long_chances.stet times the reading of saved samples that have thousands of stages or digits.

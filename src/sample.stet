@@ -1,10 +1,12 @@
 // Draws a sample, one stage below another.
 
+import format
 import json { Json }
 import ./design { DesignError, Stage, Unit, has_sound_lists, is_sound }
 import ./estimate { Estimate, EstimateError }
 import ./record { Record, Step, names }
 import ./rules { are_from_picks, has_step, is_real_route, is_real_step, is_whole_draw, through }
+import ./saved { Saved }
 import ./stage { Pick, pick_from_list }
 
 part proofs/sample
@@ -16,10 +18,13 @@ pub type Sample { pub readonly records: List<Record> }
 
 pub Sample is Equal
 
+const not_a_hierarchy =
+  "must list a sample's records once each, in their order, with a step for each stage"
+
 // A sample is saved as the steps of each record, and the chances are multiplied again when it's
 // read.
 pub Sample is StandIn {
-  rejection = "must list a sample's records once each, in their order, with a step for each stage"
+  rejection = not_a_hierarchy
 
   fn stand_in(self) -> List<List<Step>> { @records.map(record => record.steps) }
 
@@ -29,7 +34,19 @@ pub Sample is StandIn {
   }
 }
 
-pub Sample is Json
+// JSON adds a checksum. That isn't in the stand-in, since what callers have saved through it in a
+// binary format would then no longer open.
+pub Sample is Json {
+  fn put_to(self, edit out: json.Out, depth: format.Levels) {
+    Saved(@records).put_to(edit out, depth)
+  }
+
+  fn get_from<I: format.Reader of json.In>(edit input: I, depth: format.Levels) -> Sample? {
+    file = try Saved.get_from(edit input, depth)
+    trails = try input.read_or_unfit(file.into_trails(), "was changed after it was saved")
+    input.read_or_unfit(Sample.from_stand_in(trails), not_a_hierarchy)
+  }
+}
 
 // Estimates what the measurements of all the members in the hierarchy would add up to. `measure` is
 // called once for each record, in order, and returns none if it has no measurement. For the total

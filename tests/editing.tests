@@ -2,9 +2,7 @@
 
 import json
 import multistage { Sample, Stage, Unit, draw, draw_with }
-import ./helpers { TinySurvey, group }
-
-fn two_of_four() -> Sample { draw_with(group("", 1, 4).parts, [Stage(2)], _ => 0) }
+import ./helpers { TinySurvey, group, two_of_four }
 
 test "a sample reads back as it is, or indented afresh" {
   saved = json.encode(two_of_four())

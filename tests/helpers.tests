@@ -7,6 +7,11 @@ pub fn group(name: Str, size: Int, members: Size, stratum: Str = "") -> Unit {
   Unit { name, size, stratum, parts: List.filled_by(members, i => Unit { name: "{i}" }) }
 }
 
+// Members 0 and 2, each with a chance of 1/2.
+pub fn two_of_four() -> Sample {
+  multistage.draw_with(group("", 1, 4).parts, [Stage(2)], _ => 0)
+}
+
 // One way in which a draw can go, and how likely that is.
 pub data Outcome { sample: Sample, probability: Fraction }
 

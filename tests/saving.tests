@@ -1,8 +1,10 @@
-import json
+import bytes { Bytes }
+import codec
+import json { Json }
 import multistage { Sample, Stage, Unit, draw, draw_with }
-import ./helpers { TinySurvey, group }
+import ./helpers { TinySurvey, group, two_of_four }
 
-test "a sample is saved as each record's steps" {
+test "a sample is saved as each record's steps, with a checksum" {
   sample = draw_with(
     [group("Ash", 1, 3, "town"), group("Elm", 3, 1, "town")],
     [Stage(1), Stage(1)],
@@ -10,7 +12,43 @@ test "a sample is saved as each record's steps" {
   )
   ash = `{"name":"Ash","stratum":"town","size":1,"chance":"1/4"}`
   pupil = `{"name":"0","stratum":"","size":1,"chance":"1/3"}`
-  expect json.encode(sample) == "[[{ash},{pupil}]]"
+  saved = `{"records":[{"steps":[` + "{ash},{pupil}" + `]}],"checksum":"54b14557fababef4"}`
+  expect json.encode(sample) == saved and json.decode<Sample>(saved) == sample
+}
+
+test "a sample that an earlier version saved still opens" {
+  saved = `[[{"name":"0","stratum":"","size":1,"chance":"1/2"}],`
+    + `[{"name":"2","stratum":"","size":1,"chance":"1/2"}]]`
+  expect json.decode<Sample>(saved) == two_of_four()
+}
+
+test "any sample opens from the earlier form" (survey: TinySurvey, seed: Int) {
+  sample = draw(survey.units(), survey.stages(), seed)
+  trails = sample.records.map(record => {
+    "[{record.steps.map(own => step(own.name, own.size, "{own.chance}", own.stratum)).join(",")}]"
+  })
+
+  expect json.decode<Sample>("[{trails.join(",")}]") == sample
+}
+
+data Study is Json, Bytes { sample: Sample }
+
+fn refusal_of(study: Str) -> Text? {
+  _ = json.decode<Study>(study) catch e { return "{e}" }
+  none
+}
+
+test "a sample inside a caller's own JSON is checked too, and the refusal says why" {
+  study = Study { sample: two_of_four() }
+  expect json.decode<Study>(json.encode(study)) == study
+  edited = json.encode(study).replace("1/2", "1/20")
+  expect refusal_of(edited) == `"sample": was changed after it was saved`
+}
+
+test "a sample that an earlier version saved inside a caller's bytes still opens" {
+  hex = "81441462a104df305334fcfaeafd413043312f320140a104df305334fcfaeafd413243312f320140"
+  saved = codec.from_hex(hex) else panic("that's hex")
+  expect bytes.try_decode<Study>(saved) == Study { sample: two_of_four() }
 }
 
 test "a sample reads back as it was" (survey: TinySurvey, seed: Int) {
