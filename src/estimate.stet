@@ -5,8 +5,17 @@ import ./design { describe }
 import ./record { Record }
 import ./variance { Weighted }
 
-// The standard error is approximate, and can only be none if the first stage picked one unit.
-pub data Estimate { total: F64, standard_error: F64? }
+pub data Estimate {
+  total: F64,
+
+  // This is approximate, and can only be none if the first stage picked one unit.
+  standard_error: F64?,
+
+  // The path of each unit whose variance was borrowed from the rest of its list and counts in the
+  // standard error, which may then be far off. They're in the hierarchy's order, with a group
+  // before its parts.
+  borrowed: List<List<Text>> = [],
+}
 
 // A path is that of the record at fault.
 pub type EstimateError = unmeasured(path: List<Text>) | not_finite(path: List<Text>) | too_large
