@@ -5,7 +5,6 @@
 - **How is a sample shared among strata?** In proportion to their total sizes, but every stratum gets at least one unit, since its members would otherwise have no chance.
 - **What if a group has fewer units than the sample size?** All of them are taken, and the shortfall isn't made up elsewhere, since that would make one group's chances depend on which others were chosen.
 - **May a unit have a size of 0, or a group have nothing in it?** Both are refused, since either could silently leave people out of every total.
-- **Should a lone pick get a standard error at all?** The only uncertain pick in a stratum borrows its variance from the rest of its list, which can be many times too low or too high (README.md has the cases). It's still given, since the spec asks for approximate errors and one pick from each stratum is a common design. The safer choice is to give none, or to make the caller ask for a borrowed one.
 - **Is Brewer's approximation the one that's wanted?** The spec names none. It's several times too high where nearly certain units differ from the rest of their stratum (README.md has a case). Deville's gives such units little say, and is about right in that case, though not where only one or two other units are picked. It would change most standard errors for unequal chances.
 - **May the number of stages be limited?** The spec gives no limit, so there's none. But the time to read a saved record grows with the square of its length, and estimating from one of half a million stages, a file of 24 MB, runs out of stack. That only matters if samples come from strangers.
 
@@ -17,6 +16,7 @@
 5. Averaged over every possible sample, the estimated total is the true total.
 6. A list or a measurement that would spoil the estimate is refused, and whether a list is refused doesn't depend on luck.
 7. A newly saved sample reads back exactly as it was drawn, or is refused. One that an earlier version saved still opens.
+8. An error that rests on borrowed variance always says where.
 
 ## Other rules
 - A stratum belongs to its list, so the same label in two lists names two strata.

@@ -33,6 +33,9 @@ fn main() {
   estimate = sample.estimate_total(record => books.get(record.path()))
   Console.print("{estimate.total.round()} books")
   if estimate.standard_error is some(error) { Console.print("standard error {error.round()}") }
+  for path in estimate.borrowed {
+    Console.print("The error may be far off, since {path.join(", ")} borrowed its variance.")
+  }
 }
 ```
 
@@ -49,6 +52,8 @@ Bay, pupil 36: chance 1/150, weight 150
 Bay, pupil 126: chance 1/150, weight 150
 5175 books
 standard error 759
+The error may be far off, since Elm borrowed its variance.
+The error may be far off, since Bay borrowed its variance.
 ```
 
 demo/main.stet is a three-stage survey of districts, schools and pupils. Run it with `stet run demo/main.stet`.
@@ -62,7 +67,7 @@ demo/main.stet is a three-stage survey of districts, schools and pupils. Run it 
 | `draw_with(units, stages, start_below)` | The same, with your own random numbers, as in `n => Random.below(n)`. They're used as they are, so they mustn't repeat numbers that ordered or chose the units. |
 | `sample.records` | The chosen records, in the hierarchy's order. Each has `name()`, `path()`, `chance`, `weight()`, and `steps`, which gives each stage's `name`, `stratum`, `size` and `chance`. |
 | `Fraction` | A chance or a weight, exact at any length. It prints as `3/40`, and has `numerator`, `denominator` and `to_float()`. |
-| `sample.estimate_total(measure)` | Returns the `total` and its `standard_error`. For a subgroup's total, measure the records outside it as 0. |
+| `sample.estimate_total(measure)` | Returns the `total`, its `standard_error`, and `borrowed`, the paths of any units whose part of that error was borrowed from others (see "A lone pick" below). For a subgroup's total, measure the records outside it as 0. |
 | `json.encode(sample)`, `json.decode<Sample>(text)` | Keep a sample until the fieldwork is done. A file that's been edited is refused. |
 
 `draw` fails with a `DesignError` if there are no stages, a sample size or minimum is below 1, or any list is empty, repeats a name, has a size below 1, has sizes that overflow an Int or needs more than the sample size to give each stratum its minimum. It checks every list, so the seed makes no difference. `estimate_total` fails with an `EstimateError` if a measurement is missing or isn't finite. It doesn't adjust for people who didn't answer.
@@ -81,7 +86,7 @@ A sample's JSON has its records and a checksum. Reading it fails if a record was
 - Only JSON has the checksum. A sample that you save in another format, inside a type of your own, has none.
 
 ## How far to trust a standard error
-It uses Brewer's approximation at each stage, so a certain unit adds only the error of the sample inside it, and a census has none. It can be none if the first stage picked just one unit, since there's nothing to compare. **In three cases it can be many times too low or too high,** with no limit either way, and nothing in the estimate warns you. The total stays unbiased in all three.
+It uses Brewer's approximation at each stage, so a certain unit adds only the error of the sample inside it, and a census has none. It can be none if the first stage picked just one unit, since there's nothing to compare. **In three cases it can be many times too low or too high,** with no limit either way, and the estimate only warns you of the last. The total stays unbiased in all three.
 
 **A list that's in a telling order.** Each list is treated as being in random order. If it's sorted by something related to the measurement, the error is usually too high: 3.2 times the real one for ten picks from the numbers 0 to 99. If it has a pattern that repeats in step with the picks, the error is too low, and can be 0. Shuffling the list before you draw avoids both. One seed will do for the shuffle and the draw, since `draw` scrambles it:
 
@@ -95,6 +100,8 @@ sample = multistage.draw(schools, [Stage(4), Stage(2)], seed)
 
 **A lone pick.** That's the only pick in its stratum whose chance is below 1, at any stage, even if certain units were picked beside it. It has nothing of its own kind to be compared with, so it's taken to vary as much, for its size, as all the picks in its list do, including the certain ones. So is a certain group whose own sample gives no error, as when it has one pick.
 
+`estimate.borrowed` lists the path of each such unit whose borrowed variance counts in the error, in the hierarchy's order, with a group before its parts. It's empty if nothing was borrowed, or if there's no error. **Look at it before you quote an error,** since a borrowed one can even be 0, as if from a census.
+
 | When | The error is | Example | Reported ÷ real |
 |-|-|-|-:|
 | The list's other picks are all certain, and each measures about as much for its size as the small units do on average | too low, by about √(certain units + 1) | `Stage(6)` from five firms of size 5,000 that measure 10,000, and sixty of size 10 that measure from 0 to 40 | 0.4 |
@@ -107,7 +114,7 @@ sample = multistage.draw(schools, [Stage(4), Stage(2)], seed)
 
 Those are ratios of standard errors, averaged as squares over every possible draw, and one sample's can be further off. A lone pick matters most at the first stage, or inside a certain group.
 
-To avoid lone picks, put the units that are large enough to be certain in a stratum of their own, and set `minimum_per_stratum` to 2 or more, with a sample size to match. The minimum isn't enough by itself, since certain units count toward it. To find one in a sample, look at the `stratum` and `chance` of its records' `steps`.
+To avoid lone picks, put the units that are large enough to be certain in a stratum of their own, and set `minimum_per_stratum` to 2 or more, with a sample size to match. The minimum isn't enough by itself, since certain units count toward it.
 
 ## What's proved
 These hold for every call of `draw` that returns or fails, and of `draw_with` whatever starts it's given. The claims are in multistage.stet, and src/rules.stet has their terms.
@@ -136,6 +143,6 @@ Each of these is a panic if it fails.
 - That the strata's shares are as near to proportional as their limits allow, and that records are in the hierarchy's order. Draws of up to four stages are compared with a slow model.
 - That a draw doesn't panic at the limits of its sizes, stages and starts.
 - Which fault a `DesignError` names, and where.
-- All of `estimate_total`, including its refusals. Standard errors are compared with textbook formulas, cases worked by hand and the real spread of 2,000 draws. tests/rough_errors.tests works out each figure in the section on them above.
+- All of `estimate_total`, including its refusals. The list of what was borrowed is compared with a slow model. Standard errors are compared with textbook formulas, cases worked by hand and the real spread of 2,000 draws. tests/rough_errors.tests works out each figure in the section on them above.
 - That a saved sample reads back as it was, in either form, that one is refused if it was edited, splits a group or disagrees about one, and that fractions are in lowest terms.
 - Size: test/large.stet draws from lists of a million members, which takes under a second for each. test/long_chances.stet times the reading of saved samples that have thousands of stages or digits.

@@ -41,10 +41,8 @@ pub fn total(records: [Record], measure: fn(Record) -> F64?) -> Estimate fails E
   }
 
   total = math.exact_sum(weighted.map(record => record.value))
-  standard_error = variance.standard_error(weighted)
-  if not total.is_finite() or (standard_error is some(error) and not error.is_finite()) {
-    fail :too_large
-  }
-
-  Estimate { total, standard_error }
+  if not total.is_finite() { fail :too_large }
+  error = variance.standard_error(weighted) else return Estimate { total, standard_error: none }
+  if not error.value.is_finite() { fail :too_large }
+  Estimate { total, standard_error: error.value, borrowed: error.borrowed }
 }

@@ -6,44 +6,76 @@
 import math
 import ./record { Step }
 
-// A record's steps from the current stage down, and its measurement times its weight.
+// A record's steps, and its measurement times its weight.
 pub data Weighted { steps: [Step], value: F64 }
 
-// A chosen unit, with the total of its records' values, and the variance that the later stages add
-// to that total, if they can tell.
-type Subtotal { step: read Step, total: F64, within: F64? }
+// `borrowed` has the path of each unit whose borrowed variance counts in the value.
+pub data StandardError { value: F64, borrowed: List<List<Text>> }
+
+// Here it has the steps down to each, which are cheaper to pass up the stages.
+type Variance { value: F64 = 0.0, borrowed: List<[Step]> = [] }
+
+// A chosen unit, with the steps down to it, the total of its records' values, and the variance that
+// the later stages add to that total, if they can tell.
+type Subtotal { route: [Step], total: F64, within: Variance? }
 
 // Returns the standard error of the records' total, or none if it can't be told.
-pub fn standard_error(records: [Weighted]) -> F64? {
+pub fn standard_error(records: [Weighted]) -> StandardError? {
   // The squares of tiny values would be 0, so they're scaled up by a power of 2, which is exact.
   largest = records.max_by(record => record.value.abs()) else panic("a sample has a record")
   power = max(0, -largest.value.frexp().1)
-  variance =
-    try of_list(records.map(record => Weighted { ..record, value: record.value.ldexp(power) }))
-  variance.sqrt().ldexp(-power)
+  scaled = records.map(record => Weighted { ..record, value: record.value.ldexp(power) })
+  variance = try of_list(scaled, 0)
+  borrowed = variance.borrowed.map(steps => steps.map(step => step.name))
+  StandardError { value: variance.value.sqrt().ldexp(-power), borrowed }
 }
 
-// Returns the variance of the total of the records from one list, or none if it can't be told.
-fn of_list(records: [Weighted]) -> F64? {
-  // allow(may-not-terminate): each level of the recursion drops a step from every record.
-  units = records.chunks_by(record => record.steps[0].name[..]).map(subtotal)
-  pooled = variance_per_size(units)
-  var variance = 0.0
-  for _, peers in units.group_by(unit => (unit.step.stratum[..], unit.step.chance.is_one())) {
-    count = F64(peers.size)
-    mean = math.sum_of(peers, unit => unit.total) / count
-    for unit in peers {
-      spread: F64? = if peers.size == 1 or unit.step.chance.is_one() {
-        pooled.map(per_size => per_size * unit.size_represented().powi(2))
-      } else {
-        (unit.total - mean).powi(2) * count / (count - 1.0)
-      }
+// Returns the variance of the total of the records from a list that's `depth` stages down, or none
+// if it can't be told.
+fn of_list(records: [Weighted], depth: Int) -> Variance? {
+  if depth == records[0].steps.size { return Variance {} }
+  units = records.chunks_by(record => record.steps[depth].name[..]).map(run => Subtotal {
+    route: run[0].steps[..=depth],
+    total: math.sum_of(run, record => record.value),
+    // allow(may-not-terminate): each call goes a step further down every record.
+    within: of_list(run, depth + 1),
+  })
 
-      variance += try contribution(unit, spread)
+  of_units(units)
+}
+
+fn of_units(take units: List<Subtotal>) -> Variance? {
+  var variance = Variance {}, lone_strata = Set<Str>()
+  for (stratum, is_certain), peers in units.group_by(
+    unit => (unit.step().stratum[..], unit.is_certain())
+  ) {
+    if is_certain { continue }
+    if peers.size == 1 { lone_strata.add(stratum) } else { variance.value += of_stratum(peers) }
+  }
+
+  pooled = variance_per_size(units)
+  for unit in units {
+    if unit.is_certain() and unit.within is some(within) {
+      variance.value += within.value
+    } else if unit.is_certain() or lone_strata.has(unit.step().stratum) {
+      variance.value += contribution(unit, (try pooled) * unit.size_represented().powi(2))
+      variance.borrowed.push(unit.route)
     }
+
+    if unit.within is some(within) { variance.borrowed.extend(within.borrowed) }
   }
 
   variance
+}
+
+// Returns the variance that a stratum's uncertain picks add, if there are two or more.
+fn of_stratum(peers: [Subtotal]) -> F64 {
+  count = F64(peers.size)
+  mean = math.sum_of(peers, unit => unit.total) / count
+  math.sum_of(
+    peers,
+    unit => contribution(unit, (unit.total - mean).powi(2) * count / (count - 1.0)),
+  )
 }
 
 // A unit that has no peers in its stratum is taken to vary as much, for its size, as all the chosen
@@ -55,25 +87,17 @@ fn variance_per_size(units: [Subtotal]) -> F64? {
   math.sum_of(ratios, ratio => (ratio - mean).powi(2)) / F64(ratios.size - 1)
 }
 
-fn Subtotal.size_represented(self) -> F64 { F64(@step.size) / @step.chance.to_float() }
+fn Subtotal.size_represented(self) -> F64 { F64(@step().size) / @step().chance.to_float() }
 
-fn subtotal(records: [Weighted]) -> Subtotal {
-  steps = records[0].steps
-  within: F64? = if steps.size == 1 {
-    0.0
-  } else {
-    of_list(records.map(record => Weighted { steps: record.steps[1..], value: record.value }))
-  }
+fn Subtotal.step(self) -> read Step { @route[@route.size - 1] }
 
-  Subtotal { step: steps[0], total: math.sum_of(records, record => record.value), within }
-}
+fn Subtotal.is_certain(self) -> Bool { @step().chance.is_one() }
 
 // `spread` is what the unit would add to the variance if units were drawn with replacement. It
 // already covers the later stages, so it stands alone where they can't tell. Otherwise it counts
-// for less the likelier the unit was, and not at all for one that was certain.
-fn contribution(unit: Subtotal, spread: F64?) -> F64? {
+// for less the likelier the unit was.
+fn contribution(unit: Subtotal, spread: F64) -> F64 {
   within = unit.within else return spread
-  if unit.step.chance.is_one() { return within }
-  chance = unit.step.chance.to_float()
-  (1.0 - chance) * (try spread) + chance * within
+  chance = unit.step().chance.to_float()
+  (1.0 - chance) * spread + chance * within.value
 }
