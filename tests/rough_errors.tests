@@ -112,7 +112,7 @@ fn ratio_when_shuffled(units: [Unit], stage: Stage) -> F64 {
 }
 
 // The large firms have chances of 177/179, and measure ten times as much for their size.
-test "nearly certain units make the error too high, unless they have a stratum of their own" {
-  expect 3.0 < ratio_when_shuffled(firms(5, 1180, 59), Stage(15)) < 3.4
+test "nearly certain units don't make the error too high, with or without a stratum of their own" {
+  expect 0.9 < ratio_when_shuffled(firms(5, 1180, 59), Stage(15)) < 1.1
   expect 0.95 < ratio_when_shuffled(firms(5, 1180, 59, "large"), Stage(15)) < 1.05
 }
