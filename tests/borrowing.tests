@@ -1,14 +1,8 @@
 // An error that rests on borrowed variance has to say where.
 
-import multistage { Estimate, Stage, Unit, draw, draw_with }
+import multistage { Estimate, Stage, Unit, draw }
 import random
-import ./helpers { TinySurvey, group, is_close }
-
-// Draws from starts of 0. The measurements are in the order of the records.
-fn estimate_from(units: [Unit], stages: [Stage], measurements: [F64]) -> Estimate {
-  var left = measurements.reversed()
-  draw_with(units, stages, _ => 0).estimate_total(_ => left.pop())
-}
+import ./helpers { TinySurvey, estimate_from, group, is_close }
 
 fn borrowers(estimate: Estimate) -> List<Text> { estimate.borrowed.map(path => path.join("/")) }
 

@@ -1,8 +1,10 @@
 // Compares estimates with a slow model that's written from README.md's words, and shares no code
 // with the package. Each function takes the records from one list, which is `depth` stages down.
 
+import math
 import multistage { Record, Sample, Stage, Unit, draw }
 import random
+import ./helpers { is_close }
 
 // Returns the records of each unit that was picked from the list.
 fn picks_in(records: [Record], depth: Int) -> List<List<Record>> {
@@ -44,6 +46,71 @@ fn model_borrowed(records: [Record], depth: Int) -> List<List<Text>> {
   paths
 }
 
+// This is a number from -1 to 3 that depends only on the record's path.
+fn measurement(record: Record) -> F64 {
+  var rng = random.new(record.path().join("").to_int() else panic("the names are digits"))
+  4.0 * rng.float() - 1.0
+}
+
+fn total_of(records: [Record]) -> F64 {
+  math.sum_of(records, record => measurement(record) * record.weight().to_float())
+}
+
+// A pick's share of the sample variance of all its list's picks, for each unit of size.
+fn borrowed_spread(pick: [Record], records: [Record], depth: Int) -> F64 {
+  ratios = picks_in(records, depth).map(other => total_of(other) / size_represented(other, depth))
+  mean = math.sum(ratios) / F64(ratios.size)
+  per_size = math.sum_of(ratios, ratio => (ratio - mean).powi(2)) / F64(ratios.size - 1)
+  per_size * size_represented(pick, depth).powi(2)
+}
+
+fn size_represented(pick: [Record], depth: Int) -> F64 {
+  F64(pick[0].steps[depth].size) / chance_of(pick, depth)
+}
+
+fn chance_of(pick: [Record], depth: Int) -> F64 { pick[0].steps[depth].chance.to_float() }
+
+fn brewer_spread(pick: [Record], peers: [List<Record>]) -> F64 {
+  count = F64(peers.size)
+  mean = math.sum_of(peers, peer => total_of(peer)) / count
+  (total_of(pick) - mean).powi(2) * count / (count - 1.0)
+}
+
+fn deville_spread(pick: [Record], peers: [List<Record>], depth: Int) -> F64 {
+  cs = peers.map(peer => 1.0 - chance_of(peer, depth))
+  shares = cs.map(c => c / math.sum(cs))
+  mean = math.dot(shares, peers.map(peer => total_of(peer)))
+  (total_of(pick) - mean).powi(2) / (1.0 - math.dot(shares, shares))
+}
+
+fn model_variance(records: [Record], depth: Int) -> F64? {
+  if not gives_error(records, depth) { return none }
+  if depth == records[0].steps.size { return 0.0 }
+  var variance = 0.0
+  for pick in picks_in(records, depth) {
+    chance = chance_of(pick, depth)
+    within = model_variance(pick, depth + 1)
+    peers = uncertain_picks(records, depth, pick[0].steps[depth].stratum)
+    spread = if chance == 1.0 and within is not none {
+      0.0
+    } else if chance == 1.0 or peers.size == 1 {
+      borrowed_spread(pick, records, depth)
+    } else if peers.all(peer => gives_error(peer, depth + 1)) {
+      deville_spread(pick, peers, depth)
+    } else {
+      brewer_spread(pick, peers)
+    }
+
+    variance += if within is some(later) {
+      (1.0 - chance) * spread + chance * later
+    } else {
+      spread
+    }
+  }
+
+  variance
+}
+
 // Short lists with mixed strata and uneven sizes give every mix of certain, lone and other picks.
 fn random_units(stages: [Stage], edit rng: random.Rng) -> List<Unit> {
   stage = stages.first() else return []
@@ -68,5 +135,14 @@ test "an estimate lists the units that the model says, in up to four stages" {
     estimate = sample.estimate_total(_ => 1.0)
     expect (estimate.standard_error is not none) == gives_error(sample.records, 0)
     expect estimate.borrowed == model_borrowed(sample.records, 0)
+  }
+}
+
+test "an estimate has the error that the model says, in up to four stages" {
+  for seed in 0..1000 {
+    sample = random_sample(seed)
+    variance = model_variance(sample.records, 0) else continue
+    estimate = sample.estimate_total(record => measurement(record))
+    expect estimate.standard_error is some(error) and is_close(error * error, variance)
   }
 }

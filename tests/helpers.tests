@@ -1,4 +1,4 @@
-import multistage { Fraction, Sample, Stage, Unit }
+import multistage { Estimate, Fraction, Sample, Stage, Unit }
 
 pub fn is_close(a: F64, b: F64) -> Bool { (a - b).abs() <= 1e-9 * max(1.0, b.abs()) }
 
@@ -10,6 +10,12 @@ pub fn group(name: Str, size: Int, members: Size, stratum: Str = "") -> Unit {
 // Members 0 and 2, each with a chance of 1/2.
 pub fn two_of_four() -> Sample {
   multistage.draw_with(group("", 1, 4).parts, [Stage(2)], _ => 0)
+}
+
+// Draws from starts of 0. The measurements are in the order of the records.
+pub fn estimate_from(units: [Unit], stages: [Stage], measurements: [F64]) -> Estimate {
+  var left = measurements.reversed()
+  multistage.draw_with(units, stages, _ => 0).estimate_total(_ => left.pop())
 }
 
 // One way in which a draw can go, and how likely that is.
