@@ -5,7 +5,6 @@
 - **How is a sample shared among strata?** In proportion to their total sizes, but every stratum gets at least one unit, since its members would otherwise have no chance.
 - **What if a group has fewer units than the sample size?** All of them are taken, and the shortfall isn't made up elsewhere, since that would make one group's chances depend on which others were chosen.
 - **May a unit have a size of 0, or a group have nothing in it?** Both are refused, since either could silently leave people out of every total.
-- **Is Brewer's approximation the one that's wanted?** The spec names none. It's several times too high where nearly certain units differ from the rest of their stratum (README.md has a case). Deville's gives such units little say, and is about right in that case, though not where only one or two other units are picked. It would change most standard errors for unequal chances.
 - **May the number of stages be limited?** The spec gives no limit, so there's none. But the time to read a saved record grows with the square of its length, and estimating from one of half a million stages, a file of 24 MB, runs out of stack. That only matters if samples come from strangers.
 
 ## Rules that must always hold

@@ -86,7 +86,7 @@ A sample's JSON has its records and a checksum. Reading it fails if a record was
 - Only JSON has the checksum. A sample that you save in another format, inside a type of your own, has none.
 
 ## How far to trust a standard error
-It uses Brewer's approximation at each stage, so a certain unit adds only the error of the sample inside it, and a census has none. It can be none if the first stage picked just one unit, since there's nothing to compare. **In three cases it can be many times too low or too high,** with no limit either way, and the estimate only warns you of the last. The total stays unbiased in all three.
+At each stage, a stratum with two or more uncertain picks has Deville's approximation, or Brewer's if any of them is a group whose own sample gives no error. A certain unit adds only the error of the sample inside it, and a census has none. It can be none if the first stage picked just one unit, since there's nothing to compare. **In three cases it can be many times too low or too high,** with no limit either way, and the estimate only warns you of the last. The total stays unbiased in all three.
 
 **A list that's in a telling order.** Each list is treated as being in random order. If it's sorted by something related to the measurement, the error is usually too high: 3.2 times the real one for ten picks from the numbers 0 to 99. If it has a pattern that repeats in step with the picks, the error is too low, and can be 0. Shuffling the list before you draw avoids both. One seed will do for the shuffle and the draw, since `draw` scrambles it:
 
@@ -96,7 +96,7 @@ rng.shuffle(edit schools)
 sample = multistage.draw(schools, [Stage(4), Stage(2)], seed)
 ```
 
-**Units that are nearly certain.** They add little real error, but the other picks in their stratum are compared with them. If they measure much more or less for their size, the error is too high, even in a shuffled list. It's about 3 times the real one for `Stage(15)` from five firms of size 59 that measure 1,180, and sixty of size 10 that measure from 0 to 40. Giving the large units a stratum of their own avoids that.
+**Units that are nearly certain.** They add little real error, and Deville's approximation gives them little say. So the error is 1.0 times the real one for `Stage(15)` from a shuffled list of five firms of size 59 that measure 1,180, and sixty of size 10 that measure from 0 to 40. But where they measure much more or less for their size, it's still too high if only one or two other units are picked: about 1.3 times for `Stage(7)` with those five firms five times as large, and about 5 times for `Stage(6)` with them ten times as large. So it is where Brewer's is used: about 6 times if each firm in the first case has two equal branches, and one is picked. Giving the large units a stratum of their own avoids that.
 
 **A lone pick.** That's the only pick in its stratum whose chance is below 1, at any stage, even if certain units were picked beside it. It has nothing of its own kind to be compared with, so it's taken to vary as much, for its size, as all the picks in its list do, including the certain ones. So is a certain group whose own sample gives no error, as when it has one pick.
 
@@ -143,6 +143,6 @@ Each of these is a panic if it fails.
 - That the strata's shares are as near to proportional as their limits allow, and that records are in the hierarchy's order. Draws of up to four stages are compared with a slow model.
 - That a draw doesn't panic at the limits of its sizes, stages and starts.
 - Which fault a `DesignError` names, and where.
-- All of `estimate_total`, including its refusals. The list of what was borrowed is compared with a slow model. Standard errors are compared with textbook formulas, cases worked by hand and the real spread of 2,000 draws. tests/rough_errors.tests works out each figure in the section on them above.
+- All of `estimate_total`, including its refusals. The list of what was borrowed is compared with a slow model. Standard errors are compared with textbook formulas, a slow model, cases worked by hand and the real spread of 2,000 draws. tests/rough_errors.tests works out each figure in the section on them above.
 - That a saved sample reads back as it was, in either form, that one is refused if it was edited, splits a group or disagrees about one, and that fractions are in lowest terms.
 - Size: test/large.stet draws from lists of a million members, which takes under a second for each. test/long_chances.stet times the reading of saved samples that have thousands of stages or digits.

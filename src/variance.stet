@@ -1,7 +1,7 @@
 // Approximates the variance of an estimated total, from the last stage up.
 //
 // One systematic sample can't give an unbiased estimate of its own variance, so this treats each
-// list as if it were in random order, and uses Brewer's approximation.
+// list as if it were in random order, and uses Deville's approximation or Brewer's.
 
 import math
 import ./record { Step }
@@ -44,11 +44,11 @@ fn of_list(records: [Weighted], depth: Int) -> Variance? {
   of_units(units)
 }
 
+// A lone pick borrows its variance, and so does a certain group whose own sample gives none.
 fn of_units(take units: List<Subtotal>) -> Variance? {
   var variance = Variance {}, lone_strata = Set<Str>()
-  for (stratum, is_certain), peers in units.group_by(
-    unit => (unit.step().stratum[..], unit.is_certain())
-  ) {
+  kinds = units.group_by(unit => (unit.step().stratum[..], unit.is_certain()))
+  for (stratum, is_certain), peers in kinds {
     if is_certain { continue }
     if peers.size == 1 { lone_strata.add(stratum) } else { variance.value += of_stratum(peers) }
   }
@@ -70,6 +70,48 @@ fn of_units(take units: List<Subtotal>) -> Variance? {
 
 // Returns the variance that a stratum's uncertain picks add, if there are two or more.
 fn of_stratum(peers: [Subtotal]) -> F64 {
+  var later_stages = 0.0
+  for unit in peers {
+    within = unit.within else return brewer(peers)
+    later_stages += unit.step().chance.to_float() * within.value
+  }
+
+  deville(peers) + later_stages
+}
+
+// This is Σ c (t - m)² / (1 - Σ a²), where t is a unit's total, c is its chance of being left out,
+// a is c / Σ c, and m is Σ a t. One a can be so near 1 that subtracting it would lose every digit,
+// so the divisor is added up as 2 a a' for each pair, and totals are measured from that unit's.
+fn deville(peers: [Subtotal]) -> F64 {
+  cs = peers.map(unit => unit.chance_left_out())
+  sum = math.sum(cs)
+  origin = peers[cs.find_max_by(c => c) else panic("there are peers")].total
+  var mean = 0.0, divisor = 0.0, earlier_shares = 0.0
+  for i, unit in peers {
+    share = cs[i] / sum
+    mean += share * (unit.total - origin)
+    divisor += 2.0 * share * earlier_shares
+    earlier_shares += share
+  }
+
+  math.sum_of_pairs(cs, peers, (c, unit) => {
+    deviation = unit.total - origin - mean
+    c / divisor * deviation * deviation
+  })
+}
+
+// This subtracts before it rounds, since a chance near 1 rounds to 1. A result that's too small for
+// a float, which only a hand-written file can give, is rounded up so that it can be divided by.
+fn Subtotal.chance_left_out(self) -> F64 {
+  chance = @step().chance
+  whole = chance.denominator.to_integer()
+  rest = whole.sub(chance.numerator.to_integer()).divide_to_float(whole)
+    else panic("a chance is at most 1")
+  max(rest, F64.smallest_normal())
+}
+
+// This covers the later stages too.
+fn brewer(peers: [Subtotal]) -> F64 {
   count = F64(peers.size)
   mean = math.sum_of(peers, unit => unit.total) / count
   math.sum_of(

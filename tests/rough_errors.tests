@@ -98,13 +98,14 @@ test "the error is too high for a sorted list, and too low for one that repeats 
   expect repeating.reported == 0.0 and repeating.real > 280.0
 }
 
-// There are too many orders to try them all, so this is only known to about 2%.
-fn ratio_when_shuffled(units: [Unit], stage: Stage) -> F64 {
+// There are too many orders to try them all, so this is only known to about 2%, or less well
+// if the real error comes from rare draws.
+fn ratio_when_shuffled(units: [Unit], stages: [Stage]) -> F64 {
   var rng = random.new(1), shuffled = copy units
   draws = 4000
   errors = errors_over(List.filled_by(draws, _ => {
     rng.shuffle(edit shuffled)
-    sample = draw_with(shuffled, [stage], n => rng.below(n))
+    sample = draw_with(shuffled, stages, n => rng.below(n))
     Outcome { sample, probability: Fraction(1, draws) }
   }))
 
@@ -113,6 +114,21 @@ fn ratio_when_shuffled(units: [Unit], stage: Stage) -> F64 {
 
 // The large firms have chances of 177/179, and measure ten times as much for their size.
 test "nearly certain units don't make the error too high, with or without a stratum of their own" {
-  expect 0.9 < ratio_when_shuffled(firms(5, 1180, 59), Stage(15)) < 1.1
-  expect 0.95 < ratio_when_shuffled(firms(5, 1180, 59, "large"), Stage(15)) < 1.05
+  expect 0.95 < ratio_when_shuffled(firms(5, 1180, 59), [Stage(15)]) < 1.05
+  expect 0.95 < ratio_when_shuffled(firms(5, 1180, 59, "large"), [Stage(15)]) < 1.05
+}
+
+// The large firms still measure ten times as much for their size.
+test "they do if only one or two other units are picked" {
+  expect 5.0 < ratio_when_shuffled(firms(5, 11_800, 590), [Stage(6)]) < 6.0
+  expect 1.2 < ratio_when_shuffled(firms(5, 5900, 295), [Stage(7)]) < 1.4
+}
+
+test "they also do if they're groups whose own samples give no error" {
+  groups = firms(5, 1180, 59).map(firm => Unit {
+    ..firm,
+    parts: ["a", "b"].map(branch => Unit { name: branch + firm.name }),
+  })
+
+  expect 5.6 < ratio_when_shuffled(groups, [Stage(15), Stage(1)]) < 6.4
 }
