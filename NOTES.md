@@ -1,11 +1,7 @@
 # Notes
 
 ## Open questions about the spec
-- **Is a later stage's sample size for each chosen group, or for the whole survey?** It's taken to be for each group, so 4, 2 and 5 mean four districts, two schools in each, and five pupils in each school.
-- **How is a sample shared among strata?** In proportion to their total sizes, but every stratum gets at least one unit, since its members would otherwise have no chance.
-- **What if a group has fewer units than the sample size?** All of them are taken, and the shortfall isn't made up elsewhere, since that would make one group's chances depend on which others were chosen.
-- **May a unit have a size of 0, or a group have nothing in it?** Both are refused, since either could silently leave people out of every total.
-- **May the number of stages be limited?** The spec gives no limit, so there's none. But the time to read a saved record grows with the square of its length, and estimating from one of half a million stages, a file of 24 MB, runs out of stack. That only matters if samples come from strangers.
+None.
 
 ## Rules that must always hold
 1. No unit is picked twice.
@@ -18,6 +14,13 @@
 8. An error that rests on borrowed variance always says where.
 
 ## Other rules
+- A later stage's sample size is for each chosen group, so 4, 2 and 5 mean four districts, two schools in each, and five pupils in each school.
+- Every stratum gets at least one unit, however small it is.
+- A list that's shorter than its sample size is taken whole, and the shortfall isn't made up elsewhere.
+- A size of 0 is refused, and so is an empty group that a stage would pick from.
+- The number of stages has no limit.
+- A lone pick still gets an error, from the variance that it borrows. It's listed even if that variance comes to 0.
+- A chance very near 1 never causes an estimate to be refused.
 - A stratum belongs to its list, so the same label in two lists names two strata.
 - Shares are rounded by Webster's method, and a tie goes to the stratum that's listed first. A stratum that's full passes the rest of its share to the others.
 - Units are selected in the order given, and each stratum has a random start of its own.
