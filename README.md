@@ -96,7 +96,9 @@ rng.shuffle(edit schools)
 sample = multistage.draw(schools, [Stage(4), Stage(2)], seed)
 ```
 
-**Units that are nearly certain.** They add little real error, and Deville's approximation gives them little say. So the error is 1.0 times the real one for `Stage(15)` from a shuffled list of five firms of size 59 that measure 1,180, and sixty of size 10 that measure from 0 to 40. But where they measure much more or less for their size, it's still too high if only one or two other units are picked: about 1.3 times for `Stage(7)` with those five firms five times as large, and about 5 times for `Stage(6)` with them ten times as large. So it is where Brewer's is used: about 6 times if each firm in the first case has two equal branches, and one is picked. Giving the large units a stratum of their own avoids that.
+**Units that are nearly certain.** They add little real error, and Deville's approximation gives them little say. So the error is 1.0 times the real one for `Stage(15)` from a shuffled list of five firms of size 59 that measure 1,180, and sixty of size 10 that measure from 0 to 40.
+
+But where they measure much more or less for their size, it's still too high if only one or two other units are picked: about 1.3 times for `Stage(7)` with those five firms five times as large, and about 5 times for `Stage(6)` with them ten times as large. So it is where Brewer's is used: about 6 times if each firm in the first case has two equal branches, and one is picked. Giving the large units a stratum of their own avoids that, so long as the design then borrows no variance (see below).
 
 **A lone pick.** That's the only pick in its stratum whose chance is below 1, at any stage, even if certain units were picked beside it. It has nothing of its own kind to be compared with, so it's taken to vary as much, for its size, as all the picks in its list do, including the certain ones. So is a certain group whose own sample gives no error, as when it has one pick.
 

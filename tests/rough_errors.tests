@@ -132,3 +132,9 @@ test "they also do if they're groups whose own samples give no error" {
 
   expect 5.6 < ratio_when_shuffled(groups, [Stage(15), Stage(1)]) < 6.4
 }
+
+test "a stratum of their own mends those only if it leaves nothing to be borrowed" {
+  apart = firms(5, 11_800, 590, "large")
+  expect ratio_when_shuffled(apart, [Stage(6)]) > 5.0
+  expect 0.95 < ratio_when_shuffled(apart, [Stage(7, 2)]) < 1.05
+}
