@@ -26,6 +26,7 @@ fn main() {
       saved = List.filled_by(records, name => saved_record(name, stages, digits, edit rng))
       started = Clock.monotonic()
       sample = json.decode<Sample>("[{saved.join(",")}]")
+      if json.decode<Sample>(json.encode(sample)) != sample { panic("the sample didn't read back") }
       taken = Clock.monotonic() - started
       Console.print("{records} records of {stages} stages, with {digits} digits: read in {taken}")
       if sample.records.size != records { panic("the sample has the wrong size") }
