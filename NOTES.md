@@ -1,7 +1,7 @@
 # Notes
 
 ## Open questions about the spec
-None.
+- **Should a sample that's saved in a format other than JSON have a checksum too?** "Saved" is taken to mean JSON, the only way that the package offers. A caller can also put a sample in a type of their own and save that as bytes. That's unchanged and unchecked, since giving it the new form would stop their old files from opening.
 
 ## Rules that must always hold
 1. No unit is picked twice.
