@@ -1,17 +1,20 @@
 # Notes
 
 ## Open questions about the spec
-- **Should a sample that's saved in a format other than JSON have a checksum too?** "Saved" is taken to mean JSON, the only way that the package offers. A caller can also put a sample in a type of their own and save that as bytes. That's unchanged and unchecked, since giving it the new form would stop their old files from opening.
+None.
 
 ## Rules that must always hold
 1. No unit is picked twice.
 2. The chance that's reported for a record is its real chance of being picked, even if I used the same seed to shuffle the list, and is exactly the product of its stage chances.
 3. Everybody has some chance, and no chance is above 1. A unit that's too large is taken with certainty, and the others in its stratum have chances in proportion to their sizes.
 4. I get as many units as I asked for from each list, or all of them if there are fewer.
-5. Averaged over every possible sample, the estimated total is the true total.
+5. Averaged over every possible sample, the estimated total is the true total, if nobody is missing.
 6. A list or a measurement that would spoil the estimate is refused, and whether a list is refused doesn't depend on luck.
 7. A newly saved sample reads back exactly as it was drawn, or is refused. One that an earlier version saved still opens.
 8. An error that rests on borrowed variance always says where.
+9. Adjusting loses and invents no weight. In each class, adjusted weight times x, summed over those who answered, is exactly weight times x summed over the answered and missing. Here x is 1 by count, and the member's own size by size.
+10. Adjusting never changes a chance or lowers the weight of anyone who answered.
+11. If everyone answered, the weights and the estimate are exactly the unadjusted ones, whatever the classes.
 
 ## Other rules
 - A later stage's sample size is for each chosen group, so 4, 2 and 5 mean four districts, two schools in each, and five pupils in each school.
@@ -29,3 +32,8 @@
 - An estimate whose total or variance overflows a float is refused.
 - A saved sample is refused if it repeats a record, splits a group's records or disagrees with itself about a group.
 - A saved chance that's respelled, such as 2/4 for 1/2, is no edit, since it reads back the same.
+- Only JSON has the checksum. A sample that's saved in another format, inside a caller's own type, has none.
+- Two classes are the same only if their texts match byte for byte, and the empty text is a class like any other.
+- A class whose records are all out of scope is still listed.
+- The size that an adjustment goes by is the one at the record's last stage.
+- An adjustment can't be saved. It's made again from the saved sample.
