@@ -44,7 +44,22 @@ pub fn Fraction.times(self, other: Fraction) -> Fraction {
     @denominator.value() * other.denominator.value(),
   )
 
-  reduced(@numerator.mul(other.numerator), @denominator.mul(other.denominator))
+  if @is_short() and other.is_short() {
+    return reduced(@numerator.mul(other.numerator), @denominator.mul(other.denominator))
+  }
+
+  // Reducing a long product is slow. Both fractions are in lowest terms, so it's enough to cancel
+  // their opposite parts, which is quick if either of them is short.
+  left = reduced(@numerator, other.denominator)
+  right = reduced(other.numerator, @denominator)
+  Fraction {
+    numerator: left.numerator.mul(right.numerator),
+    denominator: left.denominator.mul(right.denominator),
+  }
+}
+
+fn Fraction.is_short(self) -> Bool {
+  max(@numerator.bit_length(), @denominator.bit_length()) <= 256
 }
 
 pub fn Fraction.reciprocal(self) -> Fraction {

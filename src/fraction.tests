@@ -19,6 +19,15 @@ test "a product may outgrow an Int" {
   expect tiny.times(tiny).times(tiny.reciprocal()) == tiny
 }
 
+test "a long product is in lowest terms too" (a: Part, b: Part, c: Part, d: Part) {
+  base = Fraction(a, b)
+  long = reduced(base.numerator.pow(300), base.denominator.pow(300))
+  short = Fraction(b * c, a * d)
+  product = reduced(long.numerator.mul(short.numerator), long.denominator.mul(short.denominator))
+  expect long.times(short) == product and short.times(long) == product
+  expect long.times(long.reciprocal()) == Fraction(1, 1)
+}
+
 test "a fraction that's too large for a float becomes infinity" {
   var huge = Fraction(1, 1)
   for _ in 0..17 { huge = huge.times(Fraction(Int.max_value(), 1)) }
