@@ -1,11 +1,13 @@
-// Draws multistage survey samples, and estimates totals from them.
+// Draws multistage survey samples, adjusts them for those who didn't answer, and estimates totals.
 
 pub module
 
 import random
 import xxh
+import ./src/adjustment
 import ./src/design { is_sound }
 import ./src/estimate
+import ./src/factor
 import ./src/fraction
 import ./src/record
 import ./src/rules { is_real_route, is_whole_draw }
@@ -20,6 +22,13 @@ pub type Step = record.Step
 pub type Fraction = fraction.Fraction
 pub type Estimate = estimate.Estimate
 pub type EstimateError = estimate.EstimateError
+pub type Outcome = factor.Outcome
+pub type Basis = factor.Basis
+pub type Response = adjustment.Response
+pub type Adjustment = adjustment.Adjustment
+pub type Respondent = adjustment.Respondent
+pub type Class = adjustment.Class
+pub type AdjustmentError = adjustment.AdjustmentError
 
 // Picks from `units` at the first stage, from the parts of each unit that was picked at the second,
 // and so on. The same seed gives the same sample. Choose it at random and draw once, since the

@@ -2,8 +2,10 @@
 
 import format
 import json { Json }
+import ./adjustment { Adjustment, AdjustmentError, Response }
 import ./design { DesignError, Stage, Unit, has_sound_lists, is_sound }
 import ./estimate { Estimate, EstimateError }
+import ./factor { Basis }
 import ./record { Record, Step, names }
 import ./rules { are_from_picks, has_step, is_real_route, is_real_step, is_whole_draw, through }
 import ./saved { Saved }
@@ -53,6 +55,17 @@ pub Sample is Json {
 // of a subgroup, return 0 for the records outside it.
 pub fn Sample.estimate_total(self, measure: fn(Record) -> F64?) -> Estimate fails EstimateError {
   estimate.total(@records, measure)
+}
+
+// Passes the weight of the records that are missing on to those in their class that answered.
+// `response_of` is called once for each record, in order. To adjust by size, the members of a class
+// need sizes that are on one scale.
+pub fn Sample.adjust(
+  self,
+  response_of: fn(Record) -> Response,
+  basis: Basis = :by_count,
+) -> Adjustment fails AdjustmentError {
+  adjustment.adjust(@records, response_of, basis)
 }
 
 pub fn draw(units: [Unit], stages: [Stage], start_below: fn(Int) -> Int) -> Sample
