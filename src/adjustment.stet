@@ -1,5 +1,7 @@
 // Passes the weight of those who didn't answer on to those in their class who did.
 
+import ./adjusted_estimate
+import ./estimate { Estimate, EstimateError }
 import ./factor { Basis, Case, Outcome }
 import ./fraction { Fraction }
 import ./record { Record }
@@ -28,9 +30,22 @@ pub fn Respondent.adjusted_weight(self) -> Fraction { @record.weight().times(@fa
 pub type Adjustment {
   pub readonly respondents: List<Respondent>,
   pub readonly classes: List<Class>,
+
+  // A standard error needs the whole sample, and not only those who answered.
+  cases: List<Case>,
+  basis: Basis,
 }
 
 pub Adjustment is Equal
+
+// Estimates what the measurements of all the members in scope would add up to. `measure` is called
+// once for each record that answered, in order, and returns none if it has no measurement.
+pub fn Adjustment.estimate_total(self, measure: fn(Record) -> F64?) -> Estimate
+    fails EstimateError {
+  with_gaps = @classes.filter(class => class.missing > 0)
+  factors = Map.of(with_gaps, class => (class.name, class.factor))
+  adjusted_estimate.total(@cases, factors, @basis, measure)
+}
 
 // This names each class that has someone missing and fewer than two who answered, in the order of
 // their first records.
@@ -56,7 +71,7 @@ pub fn adjust(records: [Record], response_of: fn(Record) -> Response, basis: Bas
   }
 
   classes = classes_of(cases, basis)
-  Adjustment { respondents: respondents_of(cases, classes), classes }
+  Adjustment { respondents: respondents_of(cases, classes), classes, cases, basis }
 }
 
 fn classes_of(cases: [Case], basis: Basis) -> List<Class> fails AdjustmentError {

@@ -34,15 +34,26 @@ pub EstimateError is Shown {
 pub fn total(records: [Record], measure: fn(Record) -> F64?) -> Estimate fails EstimateError {
   var weighted = List<Weighted>()
   for record in records {
-    // Leaving a record out, or counting it as 0, would silently lower the total.
-    measurement = measure(record) else fail :unmeasured(record.path())
-    if not measurement.is_finite() { fail :not_finite(record.path()) }
-    weighted.push(Weighted { steps: record.steps, value: measurement * record.weight().to_float() })
+    value = measurement_of(record, measure) * record.weight().to_float()
+    weighted.push(Weighted { steps: record.steps, value })
   }
 
-  total = math.exact_sum(weighted.map(record => record.value))
+  with_error(math.exact_sum(weighted.map(record => record.value)), weighted)
+}
+
+pub fn measurement_of(record: Record, measure: fn(Record) -> F64?) -> F64 fails EstimateError {
+  // Leaving a record out, or counting it as 0, would silently lower the total.
+  measurement = measure(record) else fail :unmeasured(record.path())
+  if not measurement.is_finite() { fail :not_finite(record.path()) }
+  measurement
+}
+
+// The total's variance is that of drawing these records, plus the square of `other_error`.
+pub fn with_error(total: F64, weighted: [Weighted], other_error: F64 = 0.0) -> Estimate
+    fails EstimateError {
   if not total.is_finite() { fail :too_large }
-  error = variance.standard_error(weighted) else return Estimate { total, standard_error: none }
-  if not error.value.is_finite() { fail :too_large }
-  Estimate { total, standard_error: error.value, borrowed: error.borrowed }
+  drawing = variance.standard_error(weighted) else return Estimate { total, standard_error: none }
+  error = drawing.value.hypot(other_error)
+  if not (error * error).is_finite() { fail :too_large }
+  Estimate { total, standard_error: error, borrowed: drawing.borrowed }
 }

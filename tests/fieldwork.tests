@@ -1,6 +1,6 @@
 // Small samples, drawn from starts of 0, and a short way to say what became of their records.
 
-import multistage { Adjustment, Basis, Outcome, Response, Sample, Stage, Unit, draw_with }
+import multistage { Adjustment, Basis, Estimate, Outcome, Response, Sample, Stage, Unit, draw_with }
 import ./helpers { group }
 
 pub fn equal_units(picks: Int, units: Size) -> Sample {
@@ -40,4 +40,14 @@ pub fn adjusted(
     at += 1
     Response { outcome: outcome_of(words[at]), class: names[at % names.size] }
   }, basis)
+}
+
+pub fn estimated(
+  sample: Sample,
+  results: Str,
+  classes: Str = "all",
+  basis: Basis = :by_count,
+) -> Estimate {
+  var left = results.words().filter_map(word => word.to_float()).reversed()
+  adjusted(sample, results, classes, basis).estimate_total(_ => left.pop())
 }
