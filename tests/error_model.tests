@@ -2,9 +2,9 @@
 // with the package. Each function takes the records from one list, which is `depth` stages down.
 
 import math
-import multistage { Record, Sample, Stage, Unit, draw }
+import multistage { Record }
 import random
-import ./helpers { is_close }
+import ./helpers { is_close, random_sample }
 
 // Returns the records of each unit that was picked from the list.
 fn picks_in(records: [Record], depth: Int) -> List<List<Record>> {
@@ -109,24 +109,6 @@ fn model_variance(records: [Record], depth: Int) -> F64? {
   }
 
   variance
-}
-
-// Short lists with mixed strata and uneven sizes give every mix of certain, lone and other picks.
-fn random_units(stages: [Stage], edit rng: random.Rng) -> List<Unit> {
-  stage = stages.first() else return []
-  strata = rng.between(1, stage.sample_size)
-  List.filled_by(rng.between(1, 8), i => Unit {
-    name: "{i}",
-    size: rng.between(1, 3).pow(2),
-    stratum: "{rng.below(strata)}",
-    parts: random_units(stages[1..], edit rng),
-  })
-}
-
-fn random_sample(seed: Int) -> Sample {
-  var rng = random.new(seed)
-  stages = List.filled_by(rng.between(1, 4), _ => Stage(rng.between(1, 4)))
-  draw(random_units(stages, edit rng), stages, seed)
 }
 
 test "an estimate lists the units that the model says, in up to four stages" {

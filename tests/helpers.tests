@@ -1,4 +1,5 @@
 import multistage { Estimate, Fraction, Sample, Stage, Unit }
+import random
 
 pub fn is_close(a: F64, b: F64) -> Bool { (a - b).abs() <= 1e-9 * max(1.0, b.abs()) }
 
@@ -97,4 +98,22 @@ pub fn deep_stages(lists: [DeepList]) -> List<Stage> { lists.map(list => Stage(4
 
 pub fn lone_member(levels: Int) -> List<Unit> {
   if levels == 0 { [] } else { [Unit { name: "only", parts: lone_member(levels - 1) }] }
+}
+
+// Short lists with mixed strata and uneven sizes give every mix of certain, lone and other picks.
+fn random_units(stages: [Stage], edit rng: random.Rng) -> List<Unit> {
+  stage = stages.first() else return []
+  strata = rng.between(1, stage.sample_size)
+  List.filled_by(rng.between(1, 8), i => Unit {
+    name: "{i}",
+    size: rng.between(1, 3).pow(2),
+    stratum: "{rng.below(strata)}",
+    parts: random_units(stages[1..], edit rng),
+  })
+}
+
+pub fn random_sample(seed: Int) -> Sample {
+  var rng = random.new(seed)
+  stages = List.filled_by(rng.between(1, 4), _ => Stage(rng.between(1, 4)))
+  multistage.draw(random_units(stages, edit rng), stages, seed)
 }
