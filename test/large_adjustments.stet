@@ -1,0 +1,58 @@
+// Adjusts 10,000 records whose weights all differ, so that their exact factor is very long.
+import multistage { Basis, Fraction, Response, Sample, Stage, Unit }
+import random
+
+data Result { factor: Fraction, total: F64 }
+
+// Every fourth record is missing, and the others measure their own size. The limit on the time
+// leaves room for a slow machine.
+fn survey(title: Str, sample: Sample, basis: Basis) -> Result {
+  if Set.of(sample.records.map(record => "{record.chance}")).size != 10_000 {
+    panic("the sample should have 10,000 different weights")
+  }
+
+  started = Clock.monotonic()
+  var asked = 0
+  adjustment = sample.adjust(_ => {
+    asked += 1
+    Response { outcome: if asked % 4 == 0 { :missing } else { :answered } }
+  }, basis)
+
+  estimate = adjustment.estimate_total(record => F64((try record.steps.last()).size))
+  estimated = Clock.monotonic()
+  if estimated - started > 10s { panic("adjusting and estimating were too slow") }
+
+  var total = 0.0
+  for respondent in adjustment.respondents {
+    steps = respondent.record.steps
+    total += respondent.adjusted_weight().to_float() * F64(steps[steps.size - 1].size)
+  }
+
+  listing = Clock.monotonic() - estimated
+  Console.print("{title}, {basis}: estimated in {estimated - started}, weights listed in {listing}")
+  if listing > 20s { panic("listing the adjusted weights was too slow") }
+  if (estimate.total - total).abs() > total * 1e-9 { panic("the weights give another total") }
+  Result { factor: adjustment.classes[0].factor, total: estimate.total }
+}
+
+fn check(found: Str, expected: Str) {
+  if found != expected { panic("found {found}, and not {expected}") }
+}
+
+fn main() {
+  firms = List.filled_by(50_000, i => Unit { name: "{i}", size: i + 1 })
+  sample = multistage.draw_with(firms, [Stage(10_000)], _ => 0)
+  by_count = survey("sizes to 50,000", sample, :by_count)
+  check(by_count.factor.to_float().to_fixed(6), "1.076192")
+  check(by_count.total.to_fixed(1), "1008949741.5")
+  if "{by_count.factor.numerator}".size <= 10_000 { panic("the factor isn't exact") }
+
+  by_size = survey("sizes to 50,000", sample, :by_size)
+  check("{by_size.factor}", "4/3")
+  check(by_size.total.to_fixed(1), "1250025000.0")
+
+  // These sizes add up to over half of the largest Int, and have few divisors in common.
+  var rng = random.new(1)
+  giants = firms.map(firm => Unit { ..firm, size: rng.between(1, 200_000_000_000_000) })
+  _ = survey("sizes of 15 digits", multistage.draw(giants, [Stage(10_000)], 1), :by_count)
+}
