@@ -1,0 +1,137 @@
+// Shows that adding fractions by halves gives the same sums as adding them one at a time.
+
+part of factor
+
+spec fn is_sum(top: Nat, bottom: Nat, cases: [Case], outcome: Outcome, basis: Basis) -> Bool {
+  top.value() * sum_denominator(cases) == sum_numerator(cases, outcome, basis) * bottom.value()
+}
+
+spec fn Sums.are_of(self, cases: [Case], basis: Basis) -> Bool {
+  @denominator.value() > 0
+    and is_sum(@answered, @denominator, cases, :answered, basis)
+    and is_sum(@missing, @denominator, cases, :missing, basis)
+}
+
+// Whether n/d is a/b + c/e.
+spec fn adds(n: Nat, d: Nat, a: Nat, b: Nat, c: Nat, e: Nat) -> Bool {
+  n.value() * b.value() * e.value() == (a.value() * e.value() + c.value() * b.value()) * d.value()
+}
+
+spec fn Sums.is_total_of(self, a: Sums, b: Sums) -> Bool {
+  @denominator.value() > 0
+    and adds(@answered, @denominator, a.answered, a.denominator, b.answered, b.denominator)
+    and adds(@missing, @denominator, a.missing, a.denominator, b.missing, b.denominator)
+}
+
+proof fn sum_of_none(cases: [Case], outcome: Outcome, basis: Basis) {
+  require not cases.any(case => case.outcome == outcome)
+  claim sum_numerator(cases, outcome, basis) == 0
+
+  if cases.size > 0 { sum_of_none(cases[..cases.size - 1], outcome, basis) }
+}
+
+proof fn sum_splits(a: [Case], b: [Case], outcome: Outcome, basis: Basis) {
+  claim sum_denominator(a + b) == sum_denominator(a) * sum_denominator(b)
+  claim sum_numerator(a + b, outcome, basis)
+    == sum_numerator(a, outcome, basis) * sum_denominator(b)
+      + sum_numerator(b, outcome, basis) * sum_denominator(a)
+
+  if b.size > 0 {
+    sum_splits(a, b[..b.size - 1], outcome, basis)
+    prove (a + b)[..a.size + b.size - 1] == a + b[..b.size - 1]
+  }
+}
+
+proof fn cancel(factor: Int, a: Int, b: Int) {
+  require factor > 0, factor * a == factor * b
+  claim a == b
+}
+
+// If n/d is a/b + c/e, and a/b is p/q, then n/d is p/q + c/e.
+proof fn replace_term(n: Int, d: Int, a: Int, b: Int, c: Int, e: Int, p: Int, q: Int) {
+  require b > 0, n * b * e == (a * e + c * b) * d, a * q == p * b
+  claim n * q * e == (p * e + c * q) * d
+
+  big.multiply_both_sides(q, n * b * e, (a * e + c * b) * d)
+  big.multiply_both_sides(e * d, a * q, p * b)
+  cancel(b, n * q * e, (p * e + c * q) * d)
+}
+
+proof fn parts_add_up(
+  n: Nat,
+  d: Nat,
+  a: Nat,
+  b: Nat,
+  c: Nat,
+  e: Nat,
+  left: [Case],
+  right: [Case],
+  outcome: Outcome,
+  basis: Basis,
+) {
+  require b.value() > 0, e.value() > 0, adds(n, d, a, b, c, e)
+  require is_sum(a, b, left, outcome, basis), is_sum(c, e, right, outcome, basis)
+  claim is_sum(n, d, left + right, outcome, basis)
+
+  spec p = sum_numerator(left, outcome, basis)
+  spec q = sum_denominator(left)
+  spec r = sum_numerator(right, outcome, basis)
+  spec s = sum_denominator(right)
+  replace_term(n.value(), d.value(), a.value(), b.value(), c.value(), e.value(), p, q)
+  replace_term(n.value(), d.value(), c.value(), e.value(), p, q, r, s)
+  sum_splits(left, right, outcome, basis)
+}
+
+proof fn halves_add_up(
+  both: Sums,
+  a: Sums,
+  b: Sums,
+  cases: [Case],
+  left: [Case],
+  right: [Case],
+  basis: Basis,
+) {
+  require cases == left + right,
+    both.is_total_of(a, b),
+    a.are_of(left, basis),
+    b.are_of(right, basis)
+  claim both.are_of(cases, basis)
+
+  parts_add_up(
+    both.answered, both.denominator, a.answered, a.denominator, b.answered, b.denominator, left,
+    right, :answered, basis,
+  )
+  parts_add_up(
+    both.missing, both.denominator, a.missing, a.denominator, b.missing, b.denominator, left, right,
+    :missing, basis,
+  )
+}
+
+// If n/d is (a + m) / a, and a/b is p/q and m/b is r/q, then n/d is (p + r) / p.
+proof fn ratio_ignores_denominator(n: Int, d: Int, a: Int, m: Int, b: Int, p: Int, r: Int, q: Int) {
+  require b > 0, n * a == (a + m) * d, a * q == p * b, m * q == r * b
+  claim n * p == (p + r) * d
+
+  big.multiply_both_sides(q, n * a, (a + m) * d)
+  big.multiply_both_sides(n - d, a * q, p * b)
+  big.multiply_both_sides(d, m * q, r * b)
+  cancel(b, n * p, (p + r) * d)
+}
+
+proof fn ratio_keeps_weight(factor: Fraction, sums: Sums, cases: [Case], basis: Basis) {
+  require sums.are_of(cases, basis), sums.answered.value() > 0
+  require cases.any(case => case.outcome == :missing)
+  require factor.has_value(sums.answered.value() + sums.missing.value(), sums.answered.value())
+  claim keeps_weight(factor, cases, basis)
+
+  ratio_ignores_denominator(
+    factor.numerator.value(),
+    factor.denominator.value(),
+    sums.answered.value(),
+    sums.missing.value(),
+    sums.denominator.value(),
+    sum_numerator(cases, :answered, basis),
+    sum_numerator(cases, :missing, basis),
+    sum_denominator(cases),
+  )
+}
