@@ -2,7 +2,7 @@
 
 import ./adjusted_estimate
 import ./estimate { Estimate, EstimateError }
-import ./factor { Basis, Case, Outcome }
+import ./factor { Basis, Case, Outcome, keeps_weight }
 import ./fraction { Fraction }
 import ./record { Record }
 
@@ -20,11 +20,24 @@ pub type Respondent {
   pub readonly class: Text,
   factor: Frozen<Fraction>,
 }
+  claim @factor.numerator.value() >= @factor.denominator.value()
 
 pub Respondent is Equal
 
 // Returns the record's weight times its class's factor, which is worked out on each call.
-pub fn Respondent.adjusted_weight(self) -> Fraction { @record.weight().times(@factor.value) }
+pub fn Respondent.adjusted_weight(self) -> Fraction {
+  spec numerator = @record.chance.denominator.value()
+  spec denominator = @record.chance.numerator.value()
+  claim result.has_value(
+    numerator * @factor.numerator.value(),
+    denominator * @factor.denominator.value(),
+  )
+
+  // Adjusting never lowers a weight.
+  claim result.numerator.value() * denominator >= numerator * result.denominator.value()
+
+  @record.weight().times(@factor.value)
+}
 
 // The respondents are in the sample's order, and the classes in the order of their first records.
 pub type Adjustment {
@@ -35,8 +48,49 @@ pub type Adjustment {
   cases: List<Case>,
   basis: Basis,
 }
+  // No weight is lost or invented.
+  claim are_classes_of(@classes, @cases, @basis)
+  // Everyone who answered is there, with the record that was drawn and their own class's factor.
+  claim are_respondents_of(@respondents, @cases, @classes)
 
 pub Adjustment is Equal
+
+spec fn members_of(name: Str, cases: [Case]) -> [Case] { cases.filter(case => case.class == name) }
+
+spec fn has_too_few_answers(members: [Case]) -> Bool {
+  members.any(case => case.outcome == :missing)
+    and members.count(case => case.outcome == :answered) <= 1
+}
+
+spec fn Class.describes(self, members: [Case], basis: Basis) -> Bool {
+  keeps_weight(@factor, members, basis)
+    and @answered == members.count(case => case.outcome == :answered)
+    and @missing == members.count(case => case.outcome == :missing)
+    and @out_of_scope == members.count(case => case.outcome == :out_of_scope)
+}
+
+spec fn are_classes_of(classes: [Class], cases: [Case], basis: Basis) -> Bool {
+  every case in cases {
+    any class in classes { class.name == case.class }
+  } and every class in classes { class.describes(members_of(class.name, cases), basis) }
+}
+
+spec fn are_respondents_of(respondents: [Respondent], cases: [Case], classes: [Class]) -> Bool {
+  answered = cases.filter(case => case.outcome == :answered)
+  respondents.size == answered.size and every i, respondent in respondents {
+    respondent.record == answered[i].record
+      and respondent.class == answered[i].class
+      and any class in classes {
+        class.name == respondent.class and class.factor == respondent.factor.value
+      }
+  }
+}
+
+// Whether it was made on this basis from just these records, each with its chance and steps
+// unchanged.
+pub spec fn Adjustment.is_of(self, records: [Record], basis: Basis) -> Bool {
+  @cases.map(case => case.record) == records and @basis == basis
+}
 
 // Estimates what the measurements of all the members in scope would add up to. `measure` is called
 // once for each record that answered, in order, and returns none if it has no measurement.
@@ -64,6 +118,8 @@ pub AdjustmentError is Shown {
 
 pub fn adjust(records: [Record], response_of: fn(Record) -> Response, basis: Basis) -> Adjustment
     fails AdjustmentError {
+  claim if succeeds { result.is_of(records, basis) }
+
   var cases = List<Case>()
   for record in records {
     response = response_of(record)
@@ -75,23 +131,29 @@ pub fn adjust(records: [Record], response_of: fn(Record) -> Response, basis: Bas
 }
 
 fn classes_of(cases: [Case], basis: Basis) -> List<Class> fails AdjustmentError {
-  var classes = List<Class>(), refused = List<Text>()
-  for name, members in cases.group_by(case => case.class) {
-    answered = members.count(case => case.outcome == :answered)
-    missing = members.count(case => case.outcome == :missing)
-    out_of_scope = members.count(case => case.outcome == :out_of_scope)
+  claim fails == any case in cases { has_too_few_answers(members_of(case.class, cases)) }
+  claim if succeeds { are_classes_of(result, cases, basis) }
 
-    // One answer can't show how far the missing might differ from it.
-    if missing > 0 and answered < 2 {
-      refused.push(name)
+  var classes = List<Class>(), refused = List<Text>()
+  groups = cases.group_by(case => case.class)
+  prove every name, members in groups { members == members_of(name, cases) }
+  for name, members in groups {
+    invariant every class in classes { class.describes(members_of(class.name, cases), basis) }
+    invariant refused.is_empty()
+      or any case in cases { has_too_few_answers(members_of(case.class, cases)) }
+    invariant every case in cases {
+      if refused.is_empty() and not _rest.has(case.class) {
+        not has_too_few_answers(members_of(case.class, cases))
+          and any class in classes { class.name == case.class }
+      }
+    }
+
+    prove members == members_of(name, cases)
+    prove cases.has(members[0]) and members[0].class == name
+    if class_of(name, members, basis) is some(class) {
+      classes.push(class)
     } else {
-      classes.push(Class {
-        name,
-        factor: factor.of_class(members, basis),
-        answered,
-        missing,
-        out_of_scope,
-      })
+      refused.push(name)
     }
   }
 
@@ -99,7 +161,26 @@ fn classes_of(cases: [Case], basis: Basis) -> List<Class> fails AdjustmentError 
   classes
 }
 
+fn class_of(name: Str, members: [Case], basis: Basis) -> Class? {
+  claim (result is none) == has_too_few_answers(members)
+  claim if result is some(class) { class.name == name and class.describes(members, basis) }
+
+  answered = members.count(case => case.outcome == :answered)
+  missing = members.count(case => case.outcome == :missing)
+  out_of_scope = members.count(case => case.outcome == :out_of_scope)
+
+  // One answer can't show how far the missing might differ from it.
+  if missing > 0 and answered < 2 { return none }
+  Class { name, factor: factor.of_class(members, basis), answered, missing, out_of_scope }
+}
+
 fn respondents_of(cases: [Case], classes: [Class]) -> List<Respondent> {
+  proved require every class in classes {
+    class.factor.numerator.value() >= class.factor.denominator.value()
+  }
+
+  claim are_respondents_of(result, cases, classes)
+
   factors = Map.of(classes, class => (class.name, Frozen.of(class.factor)))
   cases.filter(case => case.outcome == :answered).map(case => Respondent {
     record: case.record,

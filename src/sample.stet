@@ -65,6 +65,8 @@ pub fn Sample.adjust(
   response_of: fn(Record) -> Response,
   basis: Basis = :by_count,
 ) -> Adjustment fails AdjustmentError {
+  claim if succeeds { result.is_of(@records, basis) }
+
   adjustment.adjust(@records, response_of, basis)
 }
 
