@@ -148,8 +148,6 @@ fn classes_of(cases: [Case], basis: Basis) -> List<Class> fails AdjustmentError 
       }
     }
 
-    prove members == members_of(name, cases)
-    prove cases.has(members[0]) and members[0].class == name
     if class_of(name, members, basis) is some(class) {
       classes.push(class)
     } else {

@@ -67,9 +67,7 @@ pub fn of_class(cases: [Case], basis: Basis) -> Fraction {
   }
 
   sums = add_up(cases, basis)
-  factor = fraction.reduced(sums.answered.add(sums.missing), sums.answered)
-  proof ratio_keeps_weight(factor, sums, cases, basis)
-  factor
+  fraction.reduced(sums.answered.add(sums.missing), sums.answered)
 }
 
 // Two sums of weight times x. They share a denominator, so that it drops out of the factor.

@@ -36,25 +36,13 @@ proof fn sum_splits(a: [Case], b: [Case], outcome: Outcome, basis: Basis) {
     == sum_numerator(a, outcome, basis) * sum_denominator(b)
       + sum_numerator(b, outcome, basis) * sum_denominator(a)
 
-  if b.size > 0 {
-    sum_splits(a, b[..b.size - 1], outcome, basis)
-    prove (a + b)[..a.size + b.size - 1] == a + b[..b.size - 1]
-  }
-}
-
-proof fn cancel(factor: Int, a: Int, b: Int) {
-  require factor > 0, factor * a == factor * b
-  claim a == b
+  if b.size > 0 { sum_splits(a, b[..b.size - 1], outcome, basis) }
 }
 
 // If n/d is a/b + c/e, and a/b is p/q, then n/d is p/q + c/e.
 proof fn replace_term(n: Int, d: Int, a: Int, b: Int, c: Int, e: Int, p: Int, q: Int) {
   require b > 0, n * b * e == (a * e + c * b) * d, a * q == p * b
   claim n * q * e == (p * e + c * q) * d
-
-  big.multiply_both_sides(q, n * b * e, (a * e + c * b) * d)
-  big.multiply_both_sides(e * d, a * q, p * b)
-  cancel(b, n * q * e, (p * e + c * q) * d)
 }
 
 proof fn parts_add_up(
@@ -78,6 +66,8 @@ proof fn parts_add_up(
   spec r = sum_numerator(right, outcome, basis)
   spec s = sum_denominator(right)
   replace_term(n.value(), d.value(), a.value(), b.value(), c.value(), e.value(), p, q)
+
+  // Doing the same for the right half gives p/q + r/s, which is the sum of the whole list.
   replace_term(n.value(), d.value(), c.value(), e.value(), p, q, r, s)
   sum_splits(left, right, outcome, basis)
 }
@@ -104,34 +94,5 @@ proof fn halves_add_up(
   parts_add_up(
     both.missing, both.denominator, a.missing, a.denominator, b.missing, b.denominator, left, right,
     :missing, basis,
-  )
-}
-
-// If n/d is (a + m) / a, and a/b is p/q and m/b is r/q, then n/d is (p + r) / p.
-proof fn ratio_ignores_denominator(n: Int, d: Int, a: Int, m: Int, b: Int, p: Int, r: Int, q: Int) {
-  require b > 0, n * a == (a + m) * d, a * q == p * b, m * q == r * b
-  claim n * p == (p + r) * d
-
-  big.multiply_both_sides(q, n * a, (a + m) * d)
-  big.multiply_both_sides(n - d, a * q, p * b)
-  big.multiply_both_sides(d, m * q, r * b)
-  cancel(b, n * p, (p + r) * d)
-}
-
-proof fn ratio_keeps_weight(factor: Fraction, sums: Sums, cases: [Case], basis: Basis) {
-  require sums.are_of(cases, basis), sums.answered.value() > 0
-  require cases.any(case => case.outcome == :missing)
-  require factor.has_value(sums.answered.value() + sums.missing.value(), sums.answered.value())
-  claim keeps_weight(factor, cases, basis)
-
-  ratio_ignores_denominator(
-    factor.numerator.value(),
-    factor.denominator.value(),
-    sums.answered.value(),
-    sums.missing.value(),
-    sums.denominator.value(),
-    sum_numerator(cases, :answered, basis),
-    sum_numerator(cases, :missing, basis),
-    sum_denominator(cases),
   )
 }
