@@ -1,5 +1,5 @@
 # multistage
-A Stet package that selects groups, then subgroups, then members from a nested list. Every chosen record gets its exact inclusion chance, and a weight for estimating totals.
+A Stet package that selects groups, then subgroups, then members from a nested list. Every chosen record gets its exact inclusion chance, and a weight for estimating totals. After the fieldwork, the weights can be adjusted for those who didn't answer.
 
 Add it to your program with `stet add PATH/TO/THIS/FOLDER survey/multistage`.
 
@@ -68,15 +68,95 @@ demo/main.stet is a three-stage survey of districts, schools and pupils. Run it 
 | `sample.records` | The chosen records, in the hierarchy's order. Each has `name()`, `path()`, `chance`, `weight()`, and `steps`, which gives each stage's `name`, `stratum`, `size` and `chance`. |
 | `Fraction` | A chance or a weight, exact at any length. It prints as `3/40`, and has `numerator`, `denominator` and `to_float()`. |
 | `sample.estimate_total(measure)` | Returns the `total`, its `standard_error`, and `borrowed`, the paths of any units whose part of that error was borrowed from others (see "A lone pick" below). For a subgroup's total, measure the records outside it as 0. |
+| `sample.adjust(response_of, basis)` | Returns an `Adjustment` for those who didn't answer. It asks about each record once, in order. The basis is `:by_count`, which is the default, or `:by_size`. |
+| `Response { outcome, class }` | The outcome is `:answered`, `:missing` (it should have answered) or `:out_of_scope` (it doesn't belong). The class is any text, and is empty by default. |
+| `adjustment.respondents` | Those who answered, in the sample's order. Each has its unchanged `record`, its `class` and its `adjusted_weight()`. |
+| `adjustment.classes` | The classes, in the order of their first records. Each has a `name`, a `factor`, and the counts `answered`, `missing` and `out_of_scope`. |
+| `adjustment.estimate_total(measure)` | The same as a sample's, with the adjusted weights. It only measures the records that answered. |
 | `json.encode(sample)`, `json.decode<Sample>(text)` | Keep a sample until the fieldwork is done. A file that's been edited is refused. |
 
-`draw` fails with a `DesignError` if there are no stages, a sample size or minimum is below 1, or any list is empty, repeats a name, has a size below 1, has sizes that overflow an Int or needs more than the sample size to give each stratum its minimum. It checks every list, so the seed makes no difference. `estimate_total` fails with an `EstimateError` if a measurement is missing or isn't finite. It doesn't adjust for people who didn't answer.
+`draw` fails with a `DesignError` if there are no stages, a sample size or minimum is below 1, or any list is empty, repeats a name, has a size below 1, has sizes that overflow an Int or needs more than the sample size to give each stratum its minimum. It checks every list, so the seed makes no difference. `estimate_total` fails with an `EstimateError` if a measurement is missing or isn't finite. If some didn't answer, adjust the sample first. `adjust` fails with an `AdjustmentError` if a class has someone missing and fewer than two who answered. It names every such class, so that you can merge them with others.
 
 ## How it samples
 1. A list's sample is shared among its strata in proportion to their total sizes, with each getting at least the minimum. A list that's shorter than the sample size is taken whole.
 2. In a stratum, chances are in proportion to size. A unit whose chance would reach 1 is taken with certainty, and the others' are worked out again, until none is too large.
 3. Units are picked at even steps from a random start, in the order that you listed them.
 4. The next stage does the same in each unit that was picked. The last stage's units are the records.
+
+## Adjusting for those who didn't answer
+Records in the same class stand in for each other, across strata and groups. Run this example with `stet run demo/adjusting.stet`.
+
+```stet
+import multistage { Outcome, Response, Stage, Unit }
+
+fn main() {
+  staff = [400, 30, 80, 20, 60, 50, 10, 40, 70, 40]
+  firms = List.filled_by(staff.size, i => Unit { name: "firm {i + 1}", size: staff[i] })
+  sample = multistage.draw(firms, [Stage(6)], 42)
+
+  // Firm 3 never answered, and firm 8 has closed.
+  sales = Map<Text, F64>.of_pairs([
+    ("firm 1", 900.0),
+    ("firm 2", 45.0),
+    ("firm 5", 150.0),
+    ("firm 9", 140.0),
+  ])
+  adjustment = sample.adjust(record => {
+    outcome: Outcome = if sales.has(record.name()) {
+      :answered
+    } else if record.name() == "firm 8" {
+      :out_of_scope
+    } else {
+      :missing
+    }
+
+    Response { outcome, class: "shops" }
+  }, :by_size)
+
+  for class in adjustment.classes {
+    Console.print("{class.name}: {class.missing} missing, factor {class.factor}")
+  }
+
+  for respondent in adjustment.respondents {
+    record = respondent.record
+    Console.print("{record.name()}: weight {record.weight()}, now {respondent.adjusted_weight()}")
+  }
+
+  // One adjustment serves for any number of totals.
+  estimate = adjustment.estimate_total(record => sales.get(record.name()))
+  Console.print("sales of {estimate.total.round()}")
+  if estimate.standard_error is some(error) { Console.print("standard error {error.round()}") }
+  for path in estimate.borrowed {
+    Console.print("The error may be far off, since {path.join(", ")} borrowed its variance.")
+  }
+}
+```
+
+That prints:
+
+```text
+shops: 1 missing, factor 9/8
+firm 1: weight 1, now 9/8
+firm 2: weight 8/3, now 3
+firm 5: weight 4/3, now 3/2
+firm 9: weight 8/7, now 9/7
+sales of 1553
+standard error 112
+```
+
+- **An adjusted total is only roughly unbiased, and only if the missing are like those who answered in their class.** The standard error doesn't show that bias.
+- **The error can be too low if whole groups refuse,** since it takes each record to go missing by itself. The warnings under "How far to trust a standard error" apply too.
+- **By size, a class's sizes must be on one scale.** A draw only compares the sizes in one list, but a class may have members of several.
+
+Below, w is a record's weight and y is its measurement. By count, x is 1. By size, it's the member's own size, so that a missing giant isn't replaced by one small firm.
+
+A class's factor, f, is the sum of w·x over its answered and missing records, divided by that over its answered ones. It's 1 if nobody is missing. Records that are out of scope pass on no weight. An adjusted weight is w·f, and the total is the sum of w·f·y. Factors and adjusted weights are exact, and can have many thousands of digits if the weights all differ, so use `to_float()` to show them.
+
+Let m be a class's sum of w·y over its sum of w·x, both over its answered records, and let e be y − m·x. The variance is the sum of two parts:
+1. The usual variance of the whole drawn sample, as if an answered record measured m·x + f·e, a missing one m·x, and one out of scope 0. If this gives no error, there's none. What it borrowed is listed, even if that unit didn't answer.
+2. For each class with anyone missing, and r who answered, f·(f − 1)·r/(r − 1) times the sum of w·e² over those r. So a census with gaps has an error.
+
+An adjustment isn't saved. Save the sample, and adjust it again.
 
 ## Saved samples
 A sample's JSON has its records and a checksum. Reading it fails if a record was deleted, added or moved, or if a name, stratum, size or chance was changed. Spacing, escapes and the order of keys make no difference.
@@ -131,12 +211,21 @@ These are proved of the parts that a draw uses for each list.
 - The chances in a stratum are above 0, add up to exactly its share, and are in proportion to size except where they stop at 1. They don't depend on the starts. Working them out from the share always ends, and can't overflow if the sizes add up to an Int.
 - A list asks for one start for each stratum, out of all that the stratum has, and its picks are what those starts select.
 
-The proofs stop short of probability. The product is a member's real chance only if the starts are even and independent, and reach each list as the source gave them. That's only tested, and with a seed they're only as even as the standard generator makes them. The proofs take the claims of Stet's own libraries as given, and don't say that a draw never panics.
+These hold for every call of `adjust` that returns or fails, whatever the responses. The claims are in src/adjustment.stet and src/factor.stet.
+- **No weight is lost or invented.** A class's factor, times the sum of w·x over those who answered, is exactly that sum over the answered and missing. Each adjusted weight is exactly the record's weight times its own class's factor.
+- **No chance is changed, and no weight is lowered.** The respondents are just the records that answered, in order and as they were drawn.
+- **A class with nobody missing has a factor of 1,** so it keeps its weights.
+- Every record's class is listed, with the right counts.
+- An adjustment is refused exactly when a class has someone missing and fewer than two who answered.
+
+They're about the outcomes and classes that `adjust` noted down. That those are the ones you gave is only tested.
+
+The proofs stop short of probability. The product is a member's real chance only if the starts are even and independent, and reach each list as the source gave them. That's only tested, and with a seed they're only as even as the standard generator makes them. The proofs take the claims of Stet's own libraries as given, and don't say that a draw or an adjustment never panics.
 
 ## What's checked at run time
 Each of these is a panic if it fails.
 - A start is within its range.
-- Reducing a fraction leaves no remainder. The proof that chances are exact rests on this.
+- Reducing a fraction leaves no remainder. The proofs that chances, factors and adjusted weights are exact rest on this.
 
 ## What's only tested
 - That every member's reported chance is its real one, and that the estimates average to the true total. Small surveys of two to four stages, with and without minimums, are drawn in every possible way.
@@ -146,5 +235,7 @@ Each of these is a panic if it fails.
 - That a draw doesn't panic at the limits of its sizes, stages and starts.
 - Which fault a `DesignError` names, and where.
 - All of `estimate_total`, including its refusals. The list of what was borrowed is compared with a slow model. Standard errors are compared with textbook formulas, a slow model, cases worked by hand and the real spread of 2,000 draws. tests/rough_errors.tests works out each figure in the section on them above.
+- That `adjust` asks about each record once and in order, the order of its classes, and which of them a refusal names.
+- All of an adjustment's `estimate_total`, including that it's exactly the sample's own if everyone answered. It's compared with a slow model, cases worked by hand and the real spread of 300 surveys.
 - That a saved sample reads back as it was, in either form, that one is refused if it was edited, splits a group or disagrees about one, and that fractions are in lowest terms.
-- Size: test/large.stet draws from lists of a million members, which takes under a second for each. test/long_chances.stet times the reading of saved samples that have thousands of stages or digits.
+- Size: test/large.stet draws from lists of a million members, which takes under a second for each. test/long_chances.stet times the reading of saved samples that have thousands of stages or digits. test/large_adjustments.stet adjusts 10,000 records whose weights all differ, and estimates from them, in under a second. That time grows with the square of the factor's length, to about 3 seconds for four stages whose sizes have 14 digits.
