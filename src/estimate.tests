@@ -1,0 +1,14 @@
+import ./fraction { Fraction }
+import ./record { Step }
+
+test "with no other error, the drawing's error keeps every digit at every scale" {
+  steps = ["a", "b"].map(name => Step { name, stratum: "", size: 1, chance: Fraction(1, 3) })
+  for power in -1074..=510 {
+    weighted = [
+      Weighted { steps: steps[..1], value: 0.0 },
+      Weighted { steps: steps[1..], value: F64(power).sin().ldexp(power) },
+    ]
+
+    expect with_error(0.0, weighted).standard_error == variance.standard_error(weighted)?.value
+  }
+}
