@@ -36,4 +36,3 @@ None.
 - Two classes are the same only if their texts match byte for byte, and the empty text is a class like any other.
 - A class whose records are all out of scope is still listed.
 - The size that an adjustment goes by is the one at the record's last stage.
-- An adjustment can't be saved. It's made again from the saved sample.

@@ -156,7 +156,7 @@ Let m be a class's sum of w·y over its sum of w·x, both over its answered reco
 1. The usual variance of the whole drawn sample, as if an answered record measured m·x + f·e, a missing one m·x, and one out of scope 0. If this gives no error, there's none. What it borrowed is listed, even if that unit didn't answer.
 2. For each class with anyone missing, and r who answered, f·(f − 1)·r/(r − 1) times the sum of w·e² over those r. So a census with gaps has an error.
 
-An adjustment isn't saved. Save the sample, and adjust it again.
+An adjustment isn't saved. Save the sample, and adjust it again, since a `Fraction` with a part of over 5,000 digits doesn't read back from text.
 
 ## Saved samples
 A sample's JSON has its records and a checksum. Reading it fails if a record was deleted, added or moved, or if a name, stratum, size or chance was changed. Spacing, escapes and the order of keys make no difference.
@@ -166,7 +166,7 @@ A sample's JSON has its records and a checksum. Reading it fails if a record was
 - Only JSON has the checksum. A sample that you save in another format, inside a type of your own, has none.
 
 ## How far to trust a standard error
-At each stage, a stratum with two or more uncertain picks has Deville's approximation, or Brewer's if any of them is a group whose own sample gives no error. A certain unit adds only the error of the sample inside it, and a census has none. It can be none if the first stage picked just one unit, since there's nothing to compare. **In three cases it can be many times too low or too high,** with no limit either way, and the estimate only warns you of the last. The total stays unbiased in all three.
+At each stage, a stratum with two or more uncertain picks has Deville's approximation, or Brewer's if any of them is a group whose own sample gives no error. A certain unit adds only the error of the sample inside it, and a census without gaps has none. It can be none if the first stage picked just one unit, since there's nothing to compare. **In three cases it can be many times too low or too high,** with no limit either way, and the estimate only warns you of the last. The total stays unbiased in all three.
 
 **A list that's in a telling order.** Each list is treated as being in random order. If it's sorted by something related to the measurement, the error is usually too high: 3.2 times the real one for ten picks from the numbers 0 to 99. If it has a pattern that repeats in step with the picks, the error is too low, and can be 0. Shuffling the list before you draw avoids both. One seed will do for the shuffle and the draw, since `draw` scrambles it:
 
@@ -216,9 +216,9 @@ These hold for every call of `adjust` that returns or fails, whatever the respon
 - **No chance is changed, and no weight is lowered.** The respondents are just the records that answered, in order and as they were drawn.
 - **A class with nobody missing has a factor of 1,** so it keeps its weights.
 - Every record's class is listed, with the right counts.
-- An adjustment is refused exactly when a class has someone missing and fewer than two who answered.
+- Its check of the classes fails exactly when one has someone missing and fewer than two who answered.
 
-They're about the outcomes and classes that `adjust` noted down. That those are the ones you gave is only tested.
+They're about the outcomes and classes that `adjust` noted down. That those are the ones you gave, and that it refuses for no other reason, is only tested.
 
 The proofs stop short of probability. The product is a member's real chance only if the starts are even and independent, and reach each list as the source gave them. That's only tested, and with a seed they're only as even as the standard generator makes them. The proofs take the claims of Stet's own libraries as given, and don't say that a draw or an adjustment never panics.
 
