@@ -1,12 +1,12 @@
 # Notes
 
 ## Open questions about the spec
-None.
+- Is it right that a stratum with both marked and unmarked units needs one place more than it has marked units? The ticket on units that are always taken asks only for as many places as marked units. But if they filled every place, the stratum's other units would have no chance and totals would be biased, against rules 3 and 5. So one place is kept for the others. It comes from the other strata, or else the list is refused: picking one from a marked A and an unmarked B is refused, since the list needs two.
 
 ## Rules that must always hold
 1. No unit is picked twice.
 2. The chance that's reported for a record is its real chance of being picked, even if I used the same seed to shuffle the list, and is exactly the product of its stage chances.
-3. Everybody has some chance, and no chance is above 1. A unit that's too large is taken with certainty, and the others in its stratum have chances in proportion to their sizes.
+3. Everybody has some chance, and no chance is above 1. A unit that's too large or marked as always taken is taken with certainty, and the others in its stratum have chances in proportion to their sizes.
 4. I get as many units as I asked for from each list, or all of them if there are fewer.
 5. Averaged over every possible sample, the estimated total is the true total, if nobody is missing.
 6. A list or a measurement that would spoil the estimate is refused, and whether a list is refused doesn't depend on luck.
@@ -15,12 +15,15 @@ None.
 9. Adjusting loses and invents no weight. In each class, adjusted weight times x, summed over those who answered, is exactly weight times x summed over the answered and missing. Here x is 1 by count, and the member's own size by size.
 10. Adjusting never changes a chance or lowers the weight of anyone who answered.
 11. If everyone answered, the weights and the estimate are exactly the unadjusted ones, whatever the classes.
+12. A marked unit is picked every time that its list is reached.
+13. A hierarchy with no marks gives exactly the sample that it did before there were marks, from the same seed, and as quickly.
 
 ## Other rules
 - A later stage's sample size is for each chosen group, so 4, 2 and 5 mean four districts, two schools in each, and five pupils in each school.
 - Every stratum gets at least one unit, however small it is.
 - A list that's shorter than its sample size is taken whole, and the shortfall isn't made up elsewhere.
-- A size of 0 is refused, and so is an empty group that a stage would pick from.
+- A size of 0 is refused, even for a marked unit, and so is an empty group that a stage would pick from.
+- A mark below the last stage is ignored, like the rest of that list.
 - The number of stages has no limit.
 - A lone pick still gets an error, from the variance that it borrows. It's listed even if that variance comes to 0.
 - A chance very near 1 never causes an estimate to be refused.
