@@ -16,6 +16,10 @@ pub data Unit {
 
   // The list that the next stage picks from. The last stage ignores it.
   parts: List<Unit> = [],
+
+  // Marks the unit to be picked whenever its list is reached, however small it is. This marks
+  // neither its group nor its parts.
+  always_taken: Bool = false,
 }
 
 pub Unit is Json
@@ -30,6 +34,12 @@ pub data Stage {
 
 pub fn Stage.new(sample_size: Int, minimum_per_stratum: Int = 1) -> Stage {
   Stage { sample_size, minimum_per_stratum }
+}
+
+// Returns the fewest places that a stratum may have, given how many units it has and how many of
+// those are marked. It needs one more than the marked ones fill, or the rest would have no chance.
+pub fn Stage.places_needed(self, units: Int, marked: Int) -> Int {
+  min(units, max(@minimum_per_stratum, marked + 1))
 }
 
 // Stages are numbered from 1. A path is the names that lead to a unit, and is empty for the top
@@ -80,14 +90,27 @@ pub spec fn is_sound_list(units: [Unit], stage: Stage) -> Bool {
     and units.all_distinct(unit => unit.name)
     and every unit in units { unit.size >= 1 }
     and units.sum(unit => unit.size) <= Int.max_value()
-    and needed_for_minimums(units, stage.minimum_per_stratum) <= stage.sample_size
+    and needed_by_strata(units, stage.minimum_per_stratum) <= stage.sample_size
 }
 
-// Counts the units that are among the first `minimum` of their stratum.
-spec fn needed_for_minimums(units: [Unit], minimum: Int) -> Int {
+// Adds up what the strata need, by how much each unit raises the need of its own.
+spec fn needed_by_strata(units: [Unit], minimum: Int) -> Int {
   last = units.last() else return 0
   earlier = units[..units.size - 1]
-  needed_for_minimums(earlier, minimum) + Int(stratum_size(earlier, last.stratum) < minimum)
+  needed_by_strata(earlier, minimum)
+    + needed_by(units, last.stratum, minimum)
+    - needed_by(earlier, last.stratum, minimum)
+}
+
+// A stratum needs its minimum, and also a place for each marked unit and one for any others.
+spec fn needed_by(units: [Unit], stratum: Str, minimum: Int) -> Int {
+  size = stratum_size(units, stratum)
+  marked = marked_in(units, stratum)
+  max(min(size, minimum), marked + Int(marked < size))
+}
+
+spec fn marked_in(units: [Unit], stratum: Str) -> Int {
+  units.count(unit => unit.stratum == stratum and unit.always_taken)
 }
 
 pub spec fn stratum_size(units: [Unit], stratum: Str) -> Int {
@@ -116,13 +139,16 @@ fn check_from(path: [Text], units: [Unit], stages: [Stage]) fails DesignError {
   for unit in units { check_from(path + [unit.name], unit.parts, stages[1..]) }
 }
 
+// How many units a stratum has, and how many of them are marked.
+data Counts { units: Int = 0, marked: Int = 0 }
+
 fn check_list(path: [Text], units: [Unit], stage: Stage) fails DesignError {
   proved require stage.minimum_per_stratum >= 1
   claim succeeds == is_sound_list(units, stage)
 
   if units.is_empty() { fail :empty_list(path) }
 
-  var names = Set<Str>(), counts = Map<Str, Int>(), total = 0
+  var names = Set<Str>(), strata = Map<Str, Counts>(), total = 0
   for i, unit in units {
     invariant every name: Text {
       names.has(name) == units[..i].any(earlier => earlier.name == name)
@@ -130,19 +156,22 @@ fn check_list(path: [Text], units: [Unit], stage: Stage) fails DesignError {
 
     invariant units[..i].all_distinct(earlier => earlier.name)
     invariant every stratum: Text {
-      (counts.get(stratum) else 0) == stratum_size(units[..i], stratum)
+      (strata.get(stratum)?.units else 0) == stratum_size(units[..i], stratum)
+        and (strata.get(stratum)?.marked else 0) == marked_in(units[..i], stratum)
     }
 
-    invariant counts.values().sum(count => min(count, stage.minimum_per_stratum))
-      == needed_for_minimums(units[..i], stage.minimum_per_stratum)
+    invariant strata.values().sum(counts => stage.places_needed(counts.units, counts.marked))
+      == needed_by_strata(units[..i], stage.minimum_per_stratum)
 
     if names.has(unit.name) { fail :repeated_name(path + [unit.name]) }
     if unit.size < 1 { fail :size_below_one(path + [unit.name]) }
     total = total.checked_add(unit.size) else fail :sizes_too_large(path)
     names.add(unit.name)
-    counts.increment(unit.stratum)
+    edit counts = strata.get_or_insert(unit.stratum, Counts {})
+    counts.units += 1
+    if unit.always_taken { counts.marked += 1 }
   }
 
-  needed = counts.values().sum(count => min(count, stage.minimum_per_stratum))
+  needed = strata.values().sum(counts => stage.places_needed(counts.units, counts.marked))
   if stage.sample_size < needed { fail :sample_too_small(path, needed) }
 }

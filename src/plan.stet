@@ -45,17 +45,20 @@ pub fn strata_of(units: [Unit], stage: Stage) -> List<Stratum> {
     stratum.share >= min(stage.minimum_per_stratum, stratum.positions.size)
   }
 
-  // The chances in a stratum are in proportion to size, except where they stop at 1.
+  // The chances in a stratum are in proportion to size, except where they stop at 1 or are marked.
   claim every stratum in result {
     every i, position in stratum.positions {
-      stratum.lengths[i] == min(units[position].size * stratum.scale.rate, stratum.scale.whole)
+      stratum.lengths[i] == length_of(units[position], stratum.scale)
     }
   }
 
   division = positions_by_stratum(units)
   limits = division.map(positions => Limits {
     size: positions.sum(position => units[position].size),
-    least: min(stage.minimum_per_stratum, positions.size),
+    least: stage.places_needed(
+      positions.size,
+      positions.count(position => units[position].always_taken),
+    ),
     most: positions.size,
   })
 
@@ -63,23 +66,35 @@ pub fn strata_of(units: [Unit], stage: Stage) -> List<Stratum> {
   List.filled_by(division.size, i => lay_out(units, division[i], shares[i]))
 }
 
+pub spec fn length_of(unit: Unit, scale: Scale) -> Int {
+  if unit.always_taken { scale.whole } else { min(unit.size * scale.rate, scale.whole) }
+}
+
 fn lay_out(units: [Unit], positions: [Size], share: Size) -> Stratum {
   proved require positions.all_distinct(position => position)
   require 1 <= share <= positions.size
   require positions.all(position => position < units.size and units[position].size >= 1)
   require positions.sum(position => units[position].size) <= Int.max_value()
+  require share == positions.size
+    or share > positions.count(position => units[position].always_taken)
   claim result.positions == positions and result.share == share
   claim every i, position in positions {
-    position < units.size
-      and result.lengths[i] == min(units[position].size * result.scale.rate, result.scale.whole)
+    position < units.size and result.lengths[i] == length_of(units[position], result.scale)
   }
 
   claim terminates
   claim never panics
 
-  sizes = positions.map(position => Measure(units[position].size))
-  scale = scale_for(sizes, share)
-  Stratum { positions, share, scale, lengths: sizes.map(size => scale.parts(size)) }
+  // Each marked unit takes a place, and the others share those that are left.
+  others = positions.filter(position => not units[position].always_taken)
+  sizes = others.map(position => Measure(units[position].size))
+  scale = scale_for(sizes, share - (positions.size - others.size))
+  lengths = positions.map(position => {
+    unit = units[position]
+    if unit.always_taken { scale.whole } else { scale.parts(Measure(unit.size)) }
+  })
+
+  Stratum { positions, share, scale, lengths }
 }
 
 // Whether every unit is in just one of these groups, along with all those that have its stratum and

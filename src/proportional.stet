@@ -26,7 +26,7 @@ pub spec fn total_parts(sizes: [Measure], rate: Int, whole: Int) -> Int {
 // units that are certain and shares the rest of the sample among the others, which may make more of
 // them certain.
 pub fn scale_for(sizes: [Measure], sample_size: Int) -> Scale {
-  require 1 <= sample_size <= sizes.size, sizes.sum() <= Int.max_value()
+  require min(1, sizes.size) <= sample_size <= sizes.size, sizes.sum() <= Int.max_value()
   claim total_parts(sizes, result.rate, result.whole) == sample_size * result.whole
   claim terminates
   claim never panics
