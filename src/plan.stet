@@ -53,17 +53,20 @@ pub fn strata_of(units: [Unit], stage: Stage) -> List<Stratum> {
   }
 
   division = positions_by_stratum(units)
-  limits = division.map(positions => Limits {
-    size: positions.sum(position => units[position].size),
-    least: stage.places_needed(
-      positions.size,
-      positions.count(position => units[position].always_taken),
-    ),
-    most: positions.size,
-  })
-
+  limits = division.map(positions => limits_of(units, positions, stage))
   shares = allocate(limits, min(stage.sample_size, units.size))
   List.filled_by(division.size, i => lay_out(units, division[i], shares[i]))
+}
+
+// This reads each unit just once, since a long list doesn't fit in the cache.
+fn limits_of(units: [Unit], positions: [Size], stage: Stage) -> Limits {
+  var size = 0, marked = 0
+  for position in positions {
+    size += Measure(units[position].size)
+    marked += Int(units[position].always_taken)
+  }
+
+  Limits { size, least: stage.places_needed(positions.size, marked), most: positions.size }
 }
 
 pub spec fn length_of(unit: Unit, scale: Scale) -> Int {
@@ -73,9 +76,9 @@ pub spec fn length_of(unit: Unit, scale: Scale) -> Int {
 fn lay_out(units: [Unit], positions: [Size], share: Size) -> Stratum {
   proved require positions.all_distinct(position => position)
   require 1 <= share <= positions.size
-  require positions.all(position => position < units.size and units[position].size >= 1)
-  require positions.sum(position => units[position].size) <= Int.max_value()
-  require share == positions.size
+  proved require positions.all(position => position < units.size and units[position].size >= 1)
+  proved require positions.sum(position => units[position].size) <= Int.max_value()
+  proved require share == positions.size
     or share > positions.count(position => units[position].always_taken)
   claim result.positions == positions and result.share == share
   claim every i, position in positions {
@@ -86,9 +89,12 @@ fn lay_out(units: [Unit], positions: [Size], share: Size) -> Stratum {
   claim never panics
 
   // Each marked unit takes a place, and the others share those that are left.
-  others = positions.filter(position => not units[position].always_taken)
-  sizes = others.map(position => Measure(units[position].size))
-  scale = scale_for(sizes, share - (positions.size - others.size))
+  sizes = positions.filter_map(position => {
+    unit = units[position]
+    if unit.always_taken { none } else { Measure(unit.size) }
+  })
+
+  scale = scale_for(sizes, share - (positions.size - sizes.size))
   lengths = positions.map(position => {
     unit = units[position]
     if unit.always_taken { scale.whole } else { scale.parts(Measure(unit.size)) }
