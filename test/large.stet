@@ -27,11 +27,15 @@ fn main() {
   three_stages = groups(1000, groups(20, members(50)).map(school => Unit { ..school, size: 1 }))
   survey("three stages", three_stages, [Stage(500), Stage(10), Stage(20)], 100_000, 1000)
 
-  many_strata =
+  var many_strata =
     List.filled_by(1_000_000, i => Unit { name: "{i}", size: 1 + i % 17, stratum: "{i % 50_000}" })
   survey("many strata", many_strata, [Stage(200_000)], 200_000, 1)
 
   // Each pass makes more of these certain.
   skewed = List.filled_by(1_000_000, i => Unit { name: "{i}", size: 1 << (i % 44) })
   survey("skewed sizes", skewed, [Stage(900_000)], 900_000, 1)
+
+  // Each stratum has at most seven marks, and needs one more place than that.
+  for i, edit unit in many_strata { unit.always_taken = i % 3 == 0 }
+  survey("many marks", many_strata, [Stage(400_000)], 400_000, 1)
 }

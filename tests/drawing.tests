@@ -2,7 +2,7 @@ import multistage { Fraction, Sample, Stage, Unit, draw, draw_with }
 import sim
 import tasks
 import ./helpers {
-  DeepList, TinySurvey, deep_stages, deep_units, every_outcome, group, member_paths,
+  DeepList, MarkedSurvey, TinySurvey, deep_stages, deep_units, every_outcome, group, member_paths,
 }
 
 fn districts() -> List<Unit> {
@@ -106,6 +106,12 @@ expect chances_are_real(districts(), [Stage(2), Stage(1), Stage(2)])
 
 test "over every possible draw, each member's reported chance is its real one" (
   survey: TinySurvey,
+) {
+  expect chances_are_real(survey.units(), survey.stages())
+}
+
+test "whatever is marked, every member of an accepted design has the chance that's reported" (
+  survey: MarkedSurvey,
 ) {
   expect chances_are_real(survey.units(), survey.stages())
 }

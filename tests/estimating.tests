@@ -1,8 +1,8 @@
 import multistage { EstimateError, Sample, Stage, Unit, draw, draw_with }
 import random
 import ./helpers {
-  DeepList, TinySurvey, deep_stages, deep_units, every_outcome, group, is_close, lone_member,
-  member_paths,
+  DeepList, MarkedSurvey, TinySurvey, deep_stages, deep_units, every_outcome, group, is_close,
+  lone_member, member_paths,
 }
 
 // Pupils 0 and 2 of Ash have a weight of 8, and pupils 0 and 3 of Oak have one of 4.
@@ -94,6 +94,13 @@ fn is_unbiased(units: [Unit], stages: [Stage], seed: Int) -> Bool {
 
 test "over every possible draw, the estimates average to the true total" (
   survey: TinySurvey,
+  seed: Int,
+) {
+  expect is_unbiased(survey.units(), survey.stages(), seed)
+}
+
+test "whatever is marked, the estimates average to the true total" (
+  survey: MarkedSurvey,
   seed: Int,
 ) {
   expect is_unbiased(survey.units(), survey.stages(), seed)

@@ -75,6 +75,33 @@ pub fn TinySurvey.stages(self) -> List<Stage> {
 
 fn strata_in(units: [TinyUnit]) -> Int { Set.of(units.map(unit => unit.is_rural)).size }
 
+// A tiny survey with a mark, or none, for each group and each of its members.
+pub data MarkedSurvey { survey: TinySurvey, marks: [[Bool; 4]; 4] }
+
+pub fn MarkedSurvey.units(self) -> List<Unit> {
+  var groups = @survey.units()
+  for i, edit unit in groups {
+    unit.always_taken = @marks[i][0]
+    for j, edit member in unit.parts { member.always_taken = @marks[i][j + 1] }
+  }
+
+  groups
+}
+
+// A sample size is raised only as far as a refusal asks, so the tightest designs are tried too.
+pub fn MarkedSurvey.stages(self) -> List<Stage> {
+  var stages = @survey.stages()
+  loop {
+    _ = multistage.draw(@units(), stages, 0) catch e {
+      :sample_too_small(path, needed) = e else panic("a tiny survey has no other fault")
+      stages[path.size].sample_size = needed
+      continue
+    }
+
+    return stages
+  }
+}
+
 // One stage of a deep survey that's small enough to draw in every possible way. It takes four of
 // five units. Only the leading one has another such list below it, and the rest have one member.
 pub data DeepList { leading: Position, minimum: Minimum }
