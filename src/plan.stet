@@ -3,8 +3,10 @@
 import ./allocation { Limits, allocate }
 import ./design { Stage, Unit }
 import ./fraction { Fraction }
-import ./proportional { Measure, Scale, scale_for }
+import ./proportional { Measure, Scale, scale_for, total_parts }
 import ./systematic { chance_is_exact, is_hit }
+
+part proofs/plan
 
 // A stratum that's ready for systematic selection. It has its units' positions in the list, how
 // many of them to pick, and their chances, as lengths out of `scale.whole`.
@@ -45,10 +47,15 @@ pub fn strata_of(units: [Unit], stage: Stage) -> List<Stratum> {
     stratum.share >= min(stage.minimum_per_stratum, stratum.positions.size)
   }
 
+  // The marked units never leave the others in their stratum without a place.
+  claim every stratum in result {
+    stratum.share >= min(marked_count(units, stratum.positions) + 1, stratum.positions.size)
+  }
+
   // The chances in a stratum are in proportion to size, except where they stop at 1 or are marked.
   claim every stratum in result {
     every i, position in stratum.positions {
-      stratum.lengths[i] == length_of(units[position], stratum.scale)
+      stratum.lengths[i] == length_of(units[position], stratum.scale.rate, stratum.scale.whole)
     }
   }
 
@@ -60,8 +67,18 @@ pub fn strata_of(units: [Unit], stage: Stage) -> List<Stratum> {
 
 // This reads each unit just once, since a long list doesn't fit in the cache.
 fn limits_of(units: [Unit], positions: [Size], stage: Stage) -> Limits {
+  claim every position in positions { position < units.size and units[position].size >= 1 }
+  claim result.size == positions.sum(position => units[position].size)
+  claim result.most == positions.size
+  claim result.least
+    == min(positions.size, max(stage.minimum_per_stratum, marked_count(units, positions) + 1))
+
   var size = 0, marked = 0
-  for position in positions {
+  for i, position in positions {
+    invariant every done in positions[..i] { done < units.size and units[done].size >= 1 }
+    invariant size == positions[..i].sum(done => units[done].size)
+    invariant marked == marked_count(units, positions[..i])
+
     size += Measure(units[position].size)
     marked += Int(units[position].always_taken)
   }
@@ -69,38 +86,45 @@ fn limits_of(units: [Unit], positions: [Size], stage: Stage) -> Limits {
   Limits { size, least: stage.places_needed(positions.size, marked), most: positions.size }
 }
 
-pub spec fn length_of(unit: Unit, scale: Scale) -> Int {
-  if unit.always_taken { scale.whole } else { min(unit.size * scale.rate, scale.whole) }
+pub spec fn marked_count(units: [Unit], positions: [Size]) -> Int {
+  positions.count(position => units.get(position) is some(unit) and unit.always_taken)
+}
+
+pub spec fn length_of(unit: Unit, rate: Int, whole: Int) -> Int {
+  if unit.always_taken { whole } else { min(unit.size * rate, whole) }
 }
 
 fn lay_out(units: [Unit], positions: [Size], share: Size) -> Stratum {
   proved require positions.all_distinct(position => position)
   require 1 <= share <= positions.size
-  proved require positions.all(position => position < units.size and units[position].size >= 1)
+  proved require every position in positions { position < units.size and units[position].size >= 1 }
   proved require positions.sum(position => units[position].size) <= Int.max_value()
-  proved require share == positions.size
-    or share > positions.count(position => units[position].always_taken)
+  proved require share == positions.size or share > marked_count(units, positions)
   claim result.positions == positions and result.share == share
   claim every i, position in positions {
-    position < units.size and result.lengths[i] == length_of(units[position], result.scale)
+    position < units.size
+      and result.lengths[i] == length_of(units[position], result.scale.rate, result.scale.whole)
   }
 
   claim terminates
   claim never panics
 
   // Each marked unit takes a place, and the others share those that are left.
-  sizes = positions.filter_map(position => {
-    unit = units[position]
-    if unit.always_taken { none } else { Measure(unit.size) }
-  })
-
+  sizes = positions.filter_map(position => size_unless_marked(units[position]))
+  proof marks_split(units, positions, 1, 1)
   scale = scale_for(sizes, share - (positions.size - sizes.size))
   lengths = positions.map(position => {
     unit = units[position]
     if unit.always_taken { scale.whole } else { scale.parts(Measure(unit.size)) }
   })
 
+  proof marks_split(units, positions, scale.rate, scale.whole)
+  prove lengths == positions.map(position => length_of(units[position], scale.rate, scale.whole))
   Stratum { positions, share, scale, lengths }
+}
+
+fn size_unless_marked(unit: Unit) -> Measure? {
+  if unit.always_taken { none } else { Measure(unit.size) }
 }
 
 // Whether every unit is in just one of these groups, along with all those that have its stratum and

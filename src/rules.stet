@@ -22,6 +22,7 @@ pub spec fn is_real_step(step: Step, units: [Unit], stage: Stage, position: Int)
     and step.name == unit.name
     and step.stratum == unit.stratum
     and step.size == unit.size
+    and (not unit.always_taken or step.chance.has_value(1, 1))
     and strata_of(units, stage) returns _
     and is_real_chance(strata_of(units, stage), position, step.chance)
 }

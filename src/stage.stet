@@ -2,8 +2,10 @@
 
 import ./design { Stage, Unit }
 import ./fraction { Fraction }
-import ./plan { Stratum, length_is_real_chance, strata_of }
+import ./plan { Stratum, is_division, length_is_real_chance, strata_of }
 import ./systematic
+
+part proofs/stage
 
 // A unit's position in its list, and the chance that it had.
 pub data Pick { position: Size, chance: Fraction }
@@ -22,16 +24,23 @@ pub spec fn follows_start(picks: [Pick], stratum: Stratum, start: Int) -> Bool {
   }
 }
 
-// Whether these are as many different units as the stage asks for, and are what one of its starts
-// selects in each stratum.
+// Whether these are as many different units as the stage asks for, include all the marked ones, and
+// are what one of its starts selects in each stratum.
 pub spec fn is_selection(picks: [Pick], units: [Unit], stage: Stage) -> Bool {
   picks.size == min(stage.sample_size, units.size)
     and picks.all_distinct(pick => pick.position)
     and picks.all(pick => pick.position < units.size)
+    and has_marked_units(picks, units)
     and strata_of(units, stage) returns _
     and every stratum in strata_of(units, stage) {
       any start: Int { follows_start(picks, stratum, start) }
     }
+}
+
+pub spec fn has_marked_units(picks: [Pick], units: [Unit]) -> Bool {
+  every position, unit in units {
+    if unit.always_taken { picks.any(pick => pick.position == position) }
+  }
 }
 
 // Picks from a list that design.check has accepted, and returns the picks in the list's order.
@@ -42,6 +51,10 @@ pub fn pick_from_list(units: [Unit], stage: Stage, start_below: fn(Int) -> Int) 
   claim is_selection(result, units, stage)
   claim every pick in result {
     is_real_chance(strata_of(units, stage), pick.position, pick.chance)
+  }
+
+  claim every pick in result {
+    if units[pick.position].always_taken { pick.chance.has_value(1, 1) }
   }
 
   // It asks for one start for each stratum, out of all that the stratum has, and follows it.
@@ -63,7 +76,9 @@ pub fn pick_from_list(units: [Unit], stage: Stage, start_below: fn(Int) -> Int) 
     starts.push(ask_for_start(stratum.scale.whole, start_below))
   }
 
-  pick_from_strata(strata, starts)
+  picks = pick_from_strata(strata, starts)
+  proof marked_are_picked(picks, units, strata, starts)
+  picks
 }
 
 // Claims can count and read the calls of a named function, and not those of a parameter.
@@ -80,6 +95,10 @@ fn pick_from_strata(strata: [Stratum], starts: [Int]) -> List<Pick> {
   claim result.size == strata.sum(stratum => stratum.share)
   claim result.all_distinct(pick => pick.position)
   claim every pick in result { is_real_chance(strata, pick.position, pick.chance) }
+  claim every pick in result {
+    any stratum in strata { has_chance_of_length(pick, stratum) }
+  }
+
   claim every i, stratum in strata { follows_start(result, stratum, starts[i]) }
 
   var picks = List<Pick>()
@@ -97,10 +116,18 @@ fn pick_from_strata(strata: [Stratum], starts: [Int]) -> List<Pick> {
   picks
 }
 
+// Whether this is one of the stratum's units, with a chance that's its length out of the whole.
+spec fn has_chance_of_length(pick: Pick, stratum: Stratum) -> Bool {
+  any i, position in stratum.positions {
+    position == pick.position and pick.chance.has_value(stratum.lengths[i], stratum.scale.whole)
+  }
+}
+
 fn pick_from_stratum(stratum: Stratum, start: Int) -> List<Pick> {
   claim result.size == stratum.share
   claim result.all_distinct(pick => pick.position)
   claim follows_start(result, stratum, start)
+  claim every pick in result { has_chance_of_length(pick, stratum) }
   claim every pick in result {
     any i, position in stratum.positions {
       position == pick.position and stratum.is_real_chance(i, pick.chance)
