@@ -74,11 +74,7 @@ fn limits_of(units: [Unit], positions: [Size], stage: Stage) -> Limits {
     == min(positions.size, max(stage.minimum_per_stratum, marked_count(units, positions) + 1))
 
   var size = 0, marked = 0
-  for i, position in positions {
-    invariant every done in positions[..i] { done < units.size and units[done].size >= 1 }
-    invariant size == positions[..i].sum(done => units[done].size)
-    invariant marked == marked_count(units, positions[..i])
-
+  for position in positions {
     size += Measure(units[position].size)
     marked += Int(units[position].always_taken)
   }

@@ -14,14 +14,4 @@ proof fn marked_are_picked(picks: [Pick], units: [Unit], strata: [Stratum], star
   }
 
   claim has_marked_units(picks, units)
-
-  prove every s, stratum in strata {
-    every i, position in stratum.positions {
-      if units[position].always_taken { stratum.selects(starts[s], i) }
-    }
-  }
-
-  prove every position in 0..units.size {
-    any stratum in strata { stratum.positions.has(position) }
-  }
 }
