@@ -61,7 +61,7 @@ demo/main.stet is a three-stage survey of districts, schools and pupils. Run it 
 ## Calls
 | Name | What it is |
 |-|-|
-| `Unit { name, size, stratum, parts }` | A group or a member. Only the name is required, and the size is 1 by default. Read a `List<Unit>` with `json.decode_strict`, since `json.decode` silently skips a misspelled `size` or `stratum`. |
+| `Unit { name, size, stratum, parts, always_taken }` | A group or a member. Only the name is required. By default the size is 1, and it isn't marked as always taken. Read a `List<Unit>` with `json.decode_strict`, since `json.decode` silently skips a misspelled `size`, `stratum` or `always_taken`. |
 | `Stage(sample_size)` | How many units to pick from **each** list that the stage reaches. `Stage(10, minimum_per_stratum: 2)` gives small strata more than the usual 1. |
 | `draw(units, stages, seed)` | Returns a `Sample`. The same seed gives the same sample. The chances are real even if that seed, in the standard generator, also ordered or chose the units. |
 | `draw_with(units, stages, start_below)` | The same, with your own random numbers, as in `n => Random.below(n)`. They're used as they are, so they mustn't repeat numbers that ordered or chose the units. |
@@ -75,13 +75,35 @@ demo/main.stet is a three-stage survey of districts, schools and pupils. Run it 
 | `adjustment.estimate_total(measure)` | The same as a sample's, with the adjusted weights. It only measures the records that answered. |
 | `json.encode(sample)`, `json.decode<Sample>(text)` | Keep a sample until the fieldwork is done. A file that's been edited is refused. |
 
-`draw` fails with a `DesignError` if there are no stages, a sample size or minimum is below 1, or any list is empty, repeats a name, has a size below 1, has sizes that overflow an Int or needs more than the sample size to give each stratum its minimum. It checks every list, so the seed makes no difference. `estimate_total` fails with an `EstimateError` if a measurement is missing or isn't finite. If some didn't answer, adjust the sample first. `adjust` fails with an `AdjustmentError` if a class has someone missing and fewer than two who answered. It names every such class, so that you can merge them with others.
+`draw` fails with a `DesignError` if there are no stages, a sample size or minimum is below 1, or any list is empty, repeats a name, has a size below 1, has sizes that overflow an Int or needs more than the sample size to give each stratum the places that it needs (see "How it samples"). It checks every list, so the seed makes no difference. `estimate_total` fails with an `EstimateError` if a measurement is missing or isn't finite. If some didn't answer, adjust the sample first. `adjust` fails with an `AdjustmentError` if a class has someone missing and fewer than two who answered. It names every such class, so that you can merge them with others.
 
 ## How it samples
-1. A list's sample is shared among its strata in proportion to their total sizes, with each getting at least the minimum. A list that's shorter than the sample size is taken whole.
-2. In a stratum, chances are in proportion to size. A unit whose chance would reach 1 is taken with certainty, and the others' are worked out again, until none is too large.
+1. A list's sample is shared among its strata in proportion to their total sizes, with each getting at least the places that it needs. That's the minimum or one more than it has marked units, whichever is more, but never more than all its units. A list that's shorter than the sample size is taken whole.
+2. In a stratum, each marked unit takes a place, and the others share the rest with chances in proportion to size. A unit whose chance would reach 1 is taken with certainty, and the others' are worked out again, until none is too large.
 3. Units are picked at even steps from a random start, in the order that you listed them.
 4. The next stage does the same in each unit that was picked. The last stage's units are the records.
+
+## Units that are always taken
+To have a unit in the sample however small it is, mark it with `always_taken: true`, or in JSON with `"always_taken": true`. That works at any stage.
+
+```stet
+firms = [
+  Unit { name: "A", size: 10 },
+  Unit { name: "B", size: 20 },
+  Unit { name: "C", size: 5, always_taken: true },
+  Unit { name: "D", size: 30 },
+  Unit { name: "E", size: 40 },
+]
+
+// C has a chance of 1, and the other four share two places.
+sample = multistage.draw(firms, [Stage(3)], seed)
+```
+
+- **A marked unit is only certain once its group has been picked.** Marking a school marks neither its district nor its pupils. To be sure of the school, mark its district too.
+- It takes one of its stratum's places and counts toward the minimum, and its size counts toward the stratum's share.
+- **A stratum needs a place for each marked unit, and one more if it has any others,** which would otherwise have no chance. Extra places come from the other strata. If the sample size can't cover them, the draw is refused, and says how many the list needs.
+- Estimating, adjusting and saving treat it like any other certain unit. Its step has its real size and stratum, and doesn't record the mark.
+- If it leaves its stratum just one uncertain pick, the standard error can be far off (see "A lone pick" below).
 
 ## Adjusting for those who didn't answer
 Records in the same class stand in for each other, across strata and groups. Run this example with `stet run demo/adjusting.stet`.
@@ -189,6 +211,7 @@ But where they measure much more or less for their size, it's still too high if 
 | The list's other picks are all certain, and each measures about as much for its size as the small units do on average | too low, by about √(certain units + 1) | `Stage(6)` from five firms of size 5,000 that measure 10,000, and sixty of size 10 that measure from 0 to 40 | 0.4 |
 | | | `Stage(100)`, with 99 large firms | 0.1 |
 | For their size, they differ from the small units far more than those differ among themselves | too high | The five large firms measure 100,000 | 6.3 |
+| | | `Stage(2)` from the sixty small firms, and a marked one of size 10 that measures 10,000 | 604.6 |
 | The lone pick's stratum varies more than the others | too low | Eight picks from a stratum that doesn't vary, and one from a stratum that does | 0.2 |
 | Each stratum has one pick, and their means differ | too high | Six regions of three districts, where the districts are 100 apart and the regions' means 200 | 3.8 |
 | | | The means are 1,000 apart | 18.7 |
@@ -196,7 +219,7 @@ But where they measure much more or less for their size, it's still too high if 
 
 Those are ratios of standard errors, averaged as squares over every possible draw, and one sample's can be further off. A lone pick matters most at the first stage, or inside a certain group.
 
-To avoid lone picks, put the units that are large enough to be certain in a stratum of their own, and set `minimum_per_stratum` to 2 or more, with a sample size to match. The minimum isn't enough by itself, since certain units count toward it.
+To avoid lone picks, put the units that are marked or large enough to be certain in a stratum of their own, and set `minimum_per_stratum` to 2 or more, with a sample size to match. The minimum isn't enough by itself, since certain units count toward it.
 
 ## What's proved
 These hold for every call of `draw` that returns or fails, and of `draw_with` whatever starts it's given. The claims are in multistage.stet, and src/rules.stet has their terms.
@@ -204,11 +227,12 @@ These hold for every call of `draw` that returns or fails, and of `draw_with` wh
 - **A step's chance is the one that its unit was selected with.** Each record's steps lead down the hierarchy, and give each unit's own name, stratum and size. A step's chance is exactly the fraction of its stratum's possible starts that select that unit, under its own stage's sample size and minimum.
 - **A record's inclusion chance is exactly the product of its stage chances,** and its weight is exactly 1 over that.
 - **Each list that's reached gives exactly the sample size,** or all its units if it's shorter. In each stratum they're just the units that one start selects, and none is dropped on the way to the records.
+- **A marked unit is picked every time that its list is reached,** and its step's chance is 1.
 - **A design is refused exactly when it has one of the faults listed under Calls,** in any list at any stage, whatever the seed.
 
 These are proved of the parts that a draw uses for each list.
-- Every unit is in just one stratum, with the others that have its label. The strata's shares add up to the number to be picked, and each gets at least the minimum, or all its units if it has fewer.
-- The chances in a stratum are above 0, add up to exactly its share, and are in proportion to size except where they stop at 1. They don't depend on the starts. Working them out from the share always ends, and can't overflow if the sizes add up to an Int.
+- Every unit is in just one stratum, with the others that have its label. The strata's shares add up to the number to be picked, and each gets at least the minimum and more places than it has marked units, or else all its units.
+- The chances in a stratum are above 0, add up to exactly its share, and are in proportion to size except where they stop at 1 or the unit is marked. They don't depend on the starts. Working them out from the share always ends, and can't overflow if the sizes add up to an Int.
 - A list asks for one start for each stratum, out of all that the stratum has, and its picks are what those starts select.
 
 These hold for every call of `adjust` that returns or fails, whatever the responses. The claims are in src/adjustment.stet and src/factor.stet.
@@ -228,12 +252,13 @@ Each of these is a panic if it fails.
 - Reducing a fraction leaves no remainder. The proofs that chances, factors and adjusted weights are exact rest on this.
 
 ## What's only tested
-- That every member's reported chance is its real one, and that the estimates average to the true total. Small surveys of two to four stages, with and without minimums, are drawn in every possible way.
+- That every member's reported chance is its real one, and that the estimates average to the true total. Small surveys of two to four stages, with and without minimums, are drawn in every possible way, and so are ones of two stages with marks.
 - That `draw` passes on the generator's starts unchanged, and picks members about as often as their chances say, with sizes that add up to as much as 3/4 of the largest Int.
 - That `draw`'s starts are unrelated to the numbers that the standard generator gives for the same seed.
-- That the strata's shares are as near to proportional as their limits allow, and that records are in the hierarchy's order. Draws of up to four stages are compared with a slow model.
+- That the strata's shares are as near to proportional as their limits allow, and that records are in the hierarchy's order. Draws of up to four stages, or three with marks, are compared with a slow model.
+- That a hierarchy with no marks gives the sample that it did before there were marks. That's checked for 500 seeds.
 - That a draw doesn't panic at the limits of its sizes, stages and starts.
-- Which fault a `DesignError` names, and where.
+- Which fault a `DesignError` names, where, and how many places it says are needed.
 - All of `estimate_total`, including its refusals. The list of what was borrowed is compared with a slow model. Standard errors are compared with textbook formulas, a slow model, cases worked by hand and the real spread of 2,000 draws. tests/rough_errors.tests works out each figure in the section on them above.
 - That `adjust` asks about each record once and in order, the order of its classes, and which of them a refusal names.
 - All of an adjustment's `estimate_total`, including that it's exactly the sample's own if everyone answered. It's compared with a slow model, cases worked by hand and the real spread of 300 surveys.

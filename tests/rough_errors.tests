@@ -52,6 +52,18 @@ test "it's too high if they measure far more for their size than it does" {
   expect errors_of(firms(5, 100_000), [Stage(6)]).ratio() == "6.3"
 }
 
+test "it's far too high beside a small marked firm that measures a lot, until it has a peer" {
+  marked = Unit { name: "marked=10000", size: 10, always_taken: true }
+  units = [marked] + firms(0, 0)
+  expect errors_of(units, [Stage(2)]).ratio() == "604.6"
+
+  // With two other picks, the marked firm adds nothing to the error.
+  expect is_close(
+    errors_of(units, [Stage(3)]).reported,
+    errors_of(firms(0, 0), [Stage(2)]).reported,
+  )
+}
+
 test "a minimum of 2 doesn't help unless the small units have a stratum of their own" {
   large = members(List.filled(5, 10_000), 5000)
   expect errors_of(firms(5, 10_000), [Stage(6, 2)]).ratio() == "0.4"
