@@ -38,7 +38,7 @@ fn model_shares(strata: [List<Unit>], stage: Stage) -> List<Int> {
 fn model_chance(picked: Unit, stratum: [Unit], share: Int) -> Fraction {
   if picked.always_taken { return Fraction(1, 1) }
   size = picked.size
-  var others = stratum.filter(unit => not unit.always_taken).map(unit => unit.size).sorted()
+  var others = stratum.filter_map(unit => if unit.always_taken { none } else { unit.size }).sorted()
   var wanted = share - stratum.count(unit => unit.always_taken)
   loop {
     total = others.sum()
@@ -60,7 +60,7 @@ fn expect_as_modeled(records: [Record], units: [Unit], stages: [Stage], depth: I
   runs = records.chunks_by(record => record.steps[depth].name[..])
   expect runs.map(run => run[0].steps[depth].name) == picked.map(unit => unit.name)
   expect picked.size == min(stages[depth].sample_size, units.size)
-  expect units.all(unit => picked.has(unit) or not unit.always_taken)
+  expect units.all(unit => not unit.always_taken or picked.has(unit))
 
   strata = units.group_by(unit => unit.stratum).values()
   for i, share in model_shares(strata, stages[depth]) {
