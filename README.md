@@ -222,29 +222,33 @@ Those are ratios of standard errors, averaged as squares over every possible dra
 To avoid lone picks, put the units that are marked or large enough to be certain in a stratum of their own, and set `minimum_per_stratum` to 2 or more, with a sample size to match. The minimum isn't enough by itself, since certain units count toward it.
 
 ## What's proved
-These hold for every call of `draw` that returns or fails, and of `draw_with` whatever starts it's given. The claims are in multistage.stet, and src/rules.stet has their terms.
-- **No member is in a sample twice.** That also holds for a sample that's read from JSON.
-- **A step's chance is the one that its unit was selected with.** Each record's steps lead down the hierarchy, and give each unit's own name, stratum and size. A step's chance is exactly the fraction of its stratum's possible starts that select that unit, under its own stage's sample size and minimum.
+**Drawing.** These hold for `draw` and `draw_with`, whatever the seed or the random starts. The claims are in multistage.stet and src/rules.stet.
+- **No member is in a sample twice,** even in one that's read from JSON. A member is known by its path, so someone who's listed in two groups counts as two members.
+- **Each record's steps match the hierarchy.** They give the name, stratum and size of the member and of each group above it.
+- **A step's chance is exact.** Of all the starts that its stratum could have had, it's the fraction that pick that unit.
 - **A record's inclusion chance is exactly the product of its stage chances,** and its weight is exactly 1 over that.
-- **Each list that's reached gives exactly the sample size,** or all its units if it's shorter. In each stratum they're just the units that one start selects, and none is dropped on the way to the records.
+- **Each list that's reached gives exactly the sample size,** or all its units if it's shorter. In each stratum they're the units that a single start picks.
 - **A marked unit is picked every time that its list is reached,** and its step's chance is 1.
-- **A design is refused exactly when it has one of the faults listed under Calls,** in any list at any stage, whatever the seed.
+- **A design is refused exactly when it has one of the faults listed under Calls,** in any list at any stage.
 
-These are proved of the parts that a draw uses for each list.
-- Every unit is in just one stratum, with the others that have its label. The strata's shares add up to the number to be picked, and each gets at least the minimum and more places than it has marked units, or else all its units.
-- The chances in a stratum are above 0, add up to exactly its share, and are in proportion to size except where they stop at 1 or the unit is marked. They don't depend on the starts. Working them out from the share always ends, and can't overflow if the sizes add up to an Int.
-- A list asks for one start for each stratum, out of all that the stratum has, and its picks are what those starts select.
+**Within a list.** The claims are in src/plan.stet and src/stage.stet.
+- **Every stratum gets the places that it needs,** as "How it samples" gives them, and together they get the whole sample. That the other places are shared in proportion to size is only tested.
+- **Every unit has some chance, and none is above 1.** In a stratum, the chances add up to its places, and are in proportion to size except for the units that are marked or too large. Working them out can't overflow.
+- **Each stratum asks for a start of its own,** and its picks follow that start.
 
-These hold for every call of `adjust` that returns or fails, whatever the responses. The claims are in src/adjustment.stet and src/factor.stet.
+**Adjusting.** These hold whenever `adjust` returns an adjustment. The claims are in src/adjustment.stet and src/factor.stet.
 - **No weight is lost or invented.** A class's factor, times the sum of w·x over those who answered, is exactly that sum over the answered and missing. Each adjusted weight is exactly the record's weight times its own class's factor.
 - **No chance is changed, and no weight is lowered.** The respondents are just the records that answered, in order and as they were drawn.
 - **A class with nobody missing has a factor of 1,** so it keeps its weights.
-- Every record's class is listed, with the right counts.
-- Its check of the classes fails exactly when one has someone missing and fewer than two who answered.
+- **Every record's class is listed,** with the right counts.
 
-They're about the outcomes and classes that `adjust` noted down. That those are the ones you gave, and that it refuses for no other reason, is only tested.
+The check that `adjust` makes is proved to fail exactly when a class has someone missing and fewer than two who answered. That `adjust` refuses just then, and uses the outcomes and classes that you gave, is only tested.
 
-The proofs stop short of probability. The product is a member's real chance only if the starts are even and independent, and reach each list as the source gave them. That's only tested, and with a seed they're only as even as the standard generator makes them. The proofs take the claims of Stet's own libraries as given, and don't say that a draw or an adjustment never panics.
+**Where the proofs stop.**
+- **They don't cover the randomness.** A reported chance is the real one only if every start is equally likely, whatever came before it. That a seed gives such starts, and that a draw uses your own unchanged, is only tested.
+- **They cover one draw at a time.** If you draw schools, and later draw their pupils with the same seed, the starts repeat and the chances are false. Give each draw a seed of its own.
+- **Totals and standard errors are only tested.** So are reading a hierarchy from JSON, and turning a `Fraction` into text or a float.
+- They don't rule out a panic, and they take the claims of Stet's own libraries as given.
 
 ## What's checked at run time
 Each of these is a panic if it fails.
