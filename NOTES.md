@@ -1,7 +1,7 @@
 # Notes
 
 ## Open questions about the spec
-- Is it right that a stratum with both marked and unmarked units needs one place more than it has marked units? The ticket on units that are always taken asks only for as many places as marked units. But if they filled every place, the stratum's other units would have no chance and totals would be biased, against rules 3 and 5. So one place is kept for the others. It comes from the other strata, or else the list is refused: picking one from a marked A and an unmarked B is refused, since the list needs two.
+None.
 
 ## Rules that must always hold
 1. No unit is picked twice.
@@ -21,6 +21,7 @@
 ## Other rules
 - A later stage's sample size is for each chosen group, so 4, 2 and 5 mean four districts, two schools in each, and five pupils in each school.
 - Every stratum gets at least one unit, however small it is.
+- A stratum with both marked and unmarked units needs one more place than it has marked ones, so picking one from a marked A and an unmarked B is refused.
 - A list that's shorter than its sample size is taken whole, and the shortfall isn't made up elsewhere.
 - A size of 0 is refused, even for a marked unit, and so is an empty group that a stage would pick from.
 - A mark below the last stage is ignored, like the rest of that list.
