@@ -1,12 +1,26 @@
-// What the package gave before a unit could be marked as always taken.
+// What earlier versions of the package drew and saved.
 
 import bytes { Bytes }
 import codec
 import json
-import multistage { Stage, Unit, draw }
+import multistage { DesignError, Sample, Stage, Unit, draw, draw_with }
 import random
 import xxh
-import ./helpers { group }
+import ./helpers { group, six_schools }
+
+// The way to repeat a draw from a version whose starts came from the seed alone.
+fn draw_as_before(units: [Unit], stages: [Stage], seed: Int) -> Sample {
+  var rng = random.new(xxh.xxh64("multistage draw {seed}"))
+  draw_with(units, stages, n => rng.below(n))
+}
+
+test "an earlier draw of the six schools can be repeated from its seed" {
+  records = draw_as_before(six_schools(), [Stage(4), Stage(2)], 42).records
+  expect records.map(record => record.path().join(" ")) == [
+    "Ash pupil 57", "Ash pupil 357", "Elm pupil 20", "Elm pupil 70",
+    "Fir pupil 51", "Fir pupil 126", "Bay pupil 36", "Bay pupil 126",
+  ]
+}
 
 // Uneven sizes and mixed strata make some units certain, some strata full and some designs fail.
 fn random_units(levels: Int, edit rng: random.Rng) -> List<Unit> {
@@ -20,18 +34,27 @@ fn random_units(levels: Int, edit rng: random.Rng) -> List<Unit> {
   })
 }
 
-test "without marks, 500 seeds give the samples and refusals that they always have" {
+// Returns how many of 500 random designs were refused, and a hash of all the samples and refusals.
+fn results_of(draw_one: fn([Unit], [Stage], Int) -> Sample fails DesignError) -> (Int, Text) {
   var hash = xxh.Xxh64.new(), refused = 0
   for seed in 0..500 {
     var rng = random.new(seed)
     stages = List.filled_by(rng.between(1, 3), _ => Stage(rng.between(3, 7), rng.between(1, 2)))
-    hash.add(json.encode(draw(random_units(stages.size, edit rng), stages, seed)) catch e {
+    hash.add(json.encode(draw_one(random_units(stages.size, edit rng), stages, seed)) catch e {
       refused += 1
       "{e}"
     })
   }
 
-  expect refused == 128 and hash.digest().hex(16) == "ceee6664cfdace3a"
+  (refused, hash.digest().hex(16))
+}
+
+test "the earlier samples and refusals of 500 seeds can be repeated" {
+  expect results_of(draw_as_before) == (128, "ceee6664cfdace3a")
+}
+
+test "500 seeds keep their samples and refusals from one version to the next" {
+  expect results_of(draw) == (128, "ceee6664cfdace3a")
 }
 
 data Frame is Bytes { units: List<Unit> }

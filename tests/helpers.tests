@@ -8,6 +8,23 @@ pub fn group(name: Str, size: Int, members: Size, stratum: Str = "") -> Unit {
   Unit { name, size, stratum, parts: List.filled_by(members, i => Unit { name: "{i}" }) }
 }
 
+// The schools in README.md's first example.
+pub fn six_schools() -> List<Unit> {
+  [
+    school("Ash", "town", 600),
+    school("Elm", "town", 100),
+    school("Fir", "town", 150),
+    school("Oak", "town", 50),
+    school("Yew", "country", 120),
+    school("Bay", "country", 180),
+  ]
+}
+
+fn school(name: Str, stratum: Str, pupils: Size) -> Unit {
+  parts = List.filled_by(pupils, i => Unit { name: "pupil {i + 1}" })
+  Unit { name, stratum, size: pupils, parts }
+}
+
 // Members 0 and 2, each with a chance of 1/2.
 pub fn two_of_four() -> Sample {
   multistage.draw_with(group("", 1, 4).parts, [Stage(2)], _ => 0)
