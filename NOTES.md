@@ -5,7 +5,7 @@ None.
 
 ## Rules that must always hold
 1. No unit is picked twice.
-2. The chance that's reported for a record is its real chance of being picked, even if I used the same seed to shuffle the list, and is exactly the product of its stage chances.
+2. The chance that's reported for a record is its real chance of being picked, even if I used the same seed to shuffle the list or a different draw with the same seed chose the units, and is exactly the product of its stage chances.
 3. Everybody has some chance, and no chance is above 1. A unit that's too large or marked as always taken is taken with certainty, and the others in its stratum have chances in proportion to their sizes.
 4. I get as many units as I asked for from each list, or all of them if there are fewer.
 5. Averaged over every possible sample, the estimated total is the true total, if nobody is missing.
@@ -16,7 +16,8 @@ None.
 10. Adjusting never changes a chance or lowers the weight of anyone who answered.
 11. If everyone answered, the weights and the estimate are exactly the unadjusted ones, whatever the classes.
 12. A marked unit is picked every time that its list is reached.
-13. A hierarchy with no marks gives exactly the sample that it did before there were marks, from the same seed, and as quickly.
+13. A hierarchy with no marks gives exactly the sample that it did before there were marks, from the same starts. A million members draw in about a second.
+14. Draws with one seed are independent if they differ in their stages, or in the name, stratum, size or order of any unit that a stage could pick. Marks, and lists below the last stage, are no difference.
 
 ## Other rules
 - A later stage's sample size is for each chosen group, so 4, 2 and 5 mean four districts, two schools in each, and five pupils in each school.
@@ -31,7 +32,7 @@ None.
 - A stratum belongs to its list, so the same label in two lists names two strata.
 - Shares are rounded by Webster's method, and a tie goes to the stratum that's listed first. A stratum that's full passes the rest of its share to the others.
 - Units are selected in the order given, and each stratum has a random start of its own.
-- A seed keeps giving the same sample from one version to the next, so the way that `draw` scrambles it mustn't change.
+- The same units, stages and seed keep giving the same sample from one version to the next, so the way that `draw` hashes them mustn't change.
 - The sizes in one list have to add up to no more than the largest Int.
 - An estimate whose total or variance overflows a float is refused.
 - A saved sample is refused if it repeats a record, splits a group's records or disagrees with itself about a group.

@@ -42,14 +42,14 @@ fn main() {
 That prints:
 
 ```text
-Ash, pupil 57: chance 1/300, weight 300
-Ash, pupil 357: chance 1/300, weight 300
-Elm, pupil 20: chance 1/75, weight 75
-Elm, pupil 70: chance 1/75, weight 75
-Fir, pupil 51: chance 1/75, weight 75
-Fir, pupil 126: chance 1/75, weight 75
-Bay, pupil 36: chance 1/150, weight 150
-Bay, pupil 126: chance 1/150, weight 150
+Ash, pupil 260: chance 1/300, weight 300
+Ash, pupil 560: chance 1/300, weight 300
+Elm, pupil 45: chance 1/75, weight 75
+Elm, pupil 95: chance 1/75, weight 75
+Fir, pupil 11: chance 1/75, weight 75
+Fir, pupil 86: chance 1/75, weight 75
+Bay, pupil 14: chance 1/150, weight 150
+Bay, pupil 104: chance 1/150, weight 150
 5175 books
 standard error 759
 The error may be far off, since Elm borrowed its variance.
@@ -63,7 +63,7 @@ demo/main.stet is a three-stage survey of districts, schools and pupils. Run it 
 |-|-|
 | `Unit { name, size, stratum, parts, always_taken }` | A group or a member. Only the name is required. By default the size is 1, and it isn't marked as always taken. Read a `List<Unit>` with `json.decode_strict`, since `json.decode` silently skips a misspelled `size`, `stratum` or `always_taken`. |
 | `Stage(sample_size)` | How many units to pick from **each** list that the stage reaches. `Stage(10, minimum_per_stratum: 2)` gives small strata more than the usual 1. |
-| `draw(units, stages, seed)` | Returns a `Sample`. The same seed gives the same sample. The chances are real even if that seed, in the standard generator, also ordered or chose the units. |
+| `draw(units, stages, seed)` | Returns a `Sample`. The same units, stages and seed give the same sample. The chances are real even if that seed also ordered or chose the units, in the standard generator or in a different draw (see "Seeds"). |
 | `draw_with(units, stages, start_below)` | The same, with your own random numbers, as in `n => Random.below(n)`. They're used as they are, so they mustn't repeat numbers that ordered or chose the units. |
 | `sample.records` | The chosen records, in the hierarchy's order. Each has `name()`, `path()`, `chance`, `weight()`, and `steps`, which gives each stage's `name`, `stratum`, `size` and `chance`. |
 | `Fraction` | A chance or a weight, exact at any length. It prints as `3/40`, and has `numerator`, `denominator` and `to_float()`. |
@@ -82,6 +82,21 @@ demo/main.stet is a three-stage survey of districts, schools and pupils. Run it 
 2. In a stratum, each marked unit takes a place, and the others share the rest with chances in proportion to size. A unit whose chance would reach 1 is taken with certainty, and the others' are worked out again, until none is too large.
 3. Units are picked at even steps from a random start, in the order that you listed them.
 4. The next stage does the same in each unit that was picked. The last stage's units are the records.
+
+## Seeds
+One seed can serve a whole study, as when you draw schools now and their pupils later. Draws with one seed are independent if they differ in their stages, or in the name, stratum, size or order of any unit that a stage could pick.
+- **Identical draws need different seeds,** or they get the same starts, and their chances are false when taken together. That happens if you pick from two schools in separate draws, and each lists just pupils 1 to 30. Marks, and lists below the last stage, don't count as differences.
+- **Editing a list changes its sample,** and that of every other list in the draw, even if you only mend the spelling of a unit that wasn't picked. So save the sample, or keep the hierarchy just as it was.
+
+Earlier versions took their starts from the seed alone, so the same seed gave another sample. To repeat one of those draws, pass its units, stages and seed as below. Don't use this for new draws, since two that share a seed aren't independent.
+
+```stet
+import random
+import xxh
+
+var rng = random.new(xxh.xxh64("multistage draw {seed}"))
+sample = multistage.draw_with(units, stages, n => rng.below(n))
+```
 
 ## Units that are always taken
 To have a unit in the sample however small it is, mark it with `always_taken: true`, or in JSON with `"always_taken": true`. That works at any stage.
@@ -114,7 +129,7 @@ import multistage { Outcome, Response, Stage, Unit }
 fn main() {
   staff = [400, 30, 80, 20, 60, 50, 10, 40, 70, 40]
   firms = List.filled_by(staff.size, i => Unit { name: "firm {i + 1}", size: staff[i] })
-  sample = multistage.draw(firms, [Stage(6)], 42)
+  sample = multistage.draw(firms, [Stage(6)], 43)
 
   // Firm 3 never answered, and firm 8 has closed.
   sales = Map<Text, F64>.of_pairs([
@@ -246,7 +261,7 @@ The check that `adjust` makes is proved to fail exactly when a class has someone
 
 **Where the proofs stop.**
 - **They don't cover the randomness.** A reported chance is the real one only if every start is equally likely, whatever came before it. That a seed gives such starts, and that a draw uses your own unchanged, is only tested.
-- **They cover one draw at a time.** If you draw schools, and later draw their pupils with the same seed, the starts repeat and the chances are false. Give each draw a seed of its own.
+- **They cover one draw at a time.** That different draws with one seed are independent is only tested.
 - **Totals and standard errors are only tested.** So are reading a hierarchy from JSON, and turning a `Fraction` into text or a float.
 - They don't rule out a panic, and they take the claims of Stet's own libraries as given.
 
@@ -258,9 +273,9 @@ Each of these is a panic if it fails.
 ## What's only tested
 - That every member's reported chance is its real one, and that the estimates average to the true total. Small surveys of two to four stages, with and without minimums, are drawn in every possible way, and so are ones of two stages with marks.
 - That `draw` passes on the generator's starts unchanged, and picks members about as often as their chances say, with sizes that add up to as much as 3/4 of the largest Int.
-- That `draw`'s starts are unrelated to the numbers that the standard generator gives for the same seed.
+- That `draw`'s starts are unrelated to the numbers that the standard generator gives for the same seed, and to those of a different draw with that seed. Each kind of difference is tried at each of three stages.
 - That the strata's shares are as near to proportional as their limits allow, and that records are in the hierarchy's order. Draws of up to four stages, or three with marks, are compared with a slow model.
-- That a hierarchy with no marks gives the sample that it did before there were marks. That's checked for 500 seeds.
+- That a seed keeps its sample, and that the way under "Seeds" repeats an earlier version's. Each is checked for 500 seeds.
 - That a draw doesn't panic at the limits of its sizes, stages and starts.
 - Which fault a `DesignError` names, where, and how many places it says are needed.
 - All of `estimate_total`, including its refusals. The list of what was borrowed is compared with a slow model. Standard errors are compared with textbook formulas, a slow model, cases worked by hand and the real spread of 2,000 draws. tests/rough_errors.tests works out each figure in the section on them above.

@@ -2,8 +2,6 @@
 
 pub module
 
-import random
-import xxh
 import ./src/adjustment
 import ./src/design { is_sound }
 import ./src/estimate
@@ -12,6 +10,7 @@ import ./src/fraction
 import ./src/record
 import ./src/rules { is_real_route, is_whole_draw }
 import ./src/sample
+import ./src/seeding
 
 pub type Unit = design.Unit
 pub type Stage = design.Stage
@@ -31,16 +30,15 @@ pub type Class = adjustment.Class
 pub type AdjustmentError = adjustment.AdjustmentError
 
 // Picks from `units` at the first stage, from the parts of each unit that was picked at the second,
-// and so on. The same seed gives the same sample. Choose it at random and draw once, since the
-// chances don't hold for a sample that was kept for its looks. They do hold if the same seed, in
-// the standard generator, shuffled or chose the units.
+// and so on. The same units, stages and seed give the same sample. Choose the seed at random and
+// draw once, since the chances don't hold for a sample that was kept for its looks. They do hold if
+// the same seed shuffled or chose the units, in the standard generator or in a different draw. Two
+// draws that are identical, apart from marks and lists below the last stage, need different seeds.
 pub fn draw(units: [Unit], stages: [Stage], seed: Int) -> Sample fails DesignError {
   claim succeeds == is_sound(units, stages)
   claim if succeeds { is_sample_of(result, units, stages) }
 
-  // The seed is scrambled so that the starts don't repeat numbers that the caller got from it. Any
-  // change to this text changes every seed's sample.
-  var rng = random.new(xxh.xxh64("multistage draw {seed}"))
+  var rng = seeding.generator(units, stages, seed)
   draw_with(units, stages, n => rng.below(n))
 }
 

@@ -4,7 +4,7 @@ import multistage { Outcome, Response, Stage, Unit }
 fn main() {
   staff = [400, 30, 80, 20, 60, 50, 10, 40, 70, 40]
   firms = List.filled_by(staff.size, i => Unit { name: "firm {i + 1}", size: staff[i] })
-  sample = multistage.draw(firms, [Stage(6)], 42)
+  sample = multistage.draw(firms, [Stage(6)], 43)
 
   // Firm 3 never answered, and firm 8 has closed.
   sales = Map<Text, F64>.of_pairs([

@@ -8,7 +8,7 @@ import random
 import xxh
 import ./helpers { group, six_schools }
 
-// The way to repeat a draw from a version whose starts came from the seed alone.
+// README.md's way to repeat a draw from a version whose starts came from the seed alone.
 fn draw_as_before(units: [Unit], stages: [Stage], seed: Int) -> Sample {
   var rng = random.new(xxh.xxh64("multistage draw {seed}"))
   draw_with(units, stages, n => rng.below(n))
@@ -54,7 +54,7 @@ test "the earlier samples and refusals of 500 seeds can be repeated" {
 }
 
 test "500 seeds keep their samples and refusals from one version to the next" {
-  expect results_of(draw) == (128, "ceee6664cfdace3a")
+  expect results_of(draw) == (128, "75f099b683f76985")
 }
 
 data Frame is Bytes { units: List<Unit> }

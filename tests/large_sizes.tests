@@ -35,11 +35,13 @@ test "however large the sizes are, seeds pick each member about as often as its 
 }
 
 // Counting can't see a start that has lost its last digits, or a bias of less than a few percent.
-test "a seed's starts are exactly the standard generator's for the scrambled seed" (seed: Int) {
+test "a seed's starts are exactly the standard generator's for the hash of its draw" (seed: Int) {
   size = each(magnitudes)
   firms = one_to_four(size, one_to_four(size))
   stages = [Stage(2), Stage(2)]
-  var rng = random.new(xxh.xxh64("multistage draw {seed}"))
+  parts = firms.map(unit => "1:{unit.name}0:{unit.size};").join("")
+  lists = firms.map(unit => "1:{unit.name}0:{unit.size};4:{parts}").join("")
+  var rng = random.new(xxh.xxh64("multistage draw {seed},2:2,1;2,1;4:{lists}"))
   expect draw(firms, stages, seed) == draw_with(firms, stages, n => rng.below(n))
 }
 
