@@ -1,0 +1,52 @@
+// By size, a missing record is listed as borrowed unless two who answered are comparable with it.
+
+import multistage { Estimate, Sample, Stage, Unit, draw_with }
+import ./fieldwork { estimated }
+
+fn summary(estimate: Estimate) -> Text {
+  error = estimate.standard_error?.to_fixed(2) else "none"
+  listed = estimate.borrowed.map(path => path.join("/")).join(", ")
+  "{estimate.total.to_fixed(2)} ± {error} [{listed}]"
+}
+
+test "a missing giant with only one like it is listed by size, and not by count" {
+  small = List.filled_by(60, i => Unit { name: "{i}", size: 10 })
+  giants = ["G1", "G2"].map(name => Unit { name, size: 5000 })
+  sample = draw_with(small + giants, [Stage(22)], _ => 0)
+  results = "{"20 ".repeat(20)} 10000 missing"
+  expect summary(estimated(sample, results, basis: :by_size)) == "21200.00 ± 0.00 [G2]"
+  expect summary(estimated(sample, results)) == "11383.61 ± 1309.19 []"
+}
+
+// Takes all of A, B, C and D.
+fn census(sizes: [Int]) -> Sample {
+  units = List.filled_by(4, i => Unit { name: "ABCD"[i..=i], size: sizes[i] })
+  draw_with(units, [Stage(4)], _ => 0)
+}
+
+test "it takes two answers, and exactly half is enough" {
+  (sizes, expected) = each(
+    ([20, 10, 10, 9], "101.38 ± 16.80 []"),
+    ([21, 10, 10, 9], "103.45 ± 17.39 [A]"),
+    ([20, 10, 9, 9], "102.86 ± 19.31 [A]"),
+  )
+
+  expect summary(estimated(census(sizes), "missing 20 30 10", basis: :by_size)) == expected
+}
+
+fn region(name: Str, sizes: [Int]) -> Unit {
+  Unit { name, parts: List.filled_by(sizes.size, i => Unit { name: "{i + 1}", size: sizes[i] }) }
+}
+
+test "a missing giant is listed in its place among the other borrowers" {
+  regions = [region("North", [10, 10, 10]), region("South", [1, 1, 1]), region("West", [1, 1, 1])]
+  sample = draw_with(regions, [Stage(3), Stage(1)], _ => 0)
+  expect summary(estimated(sample, "missing 10 20", basis: :by_size))
+    == "540.00 ± 444.21 [North, North/1, South, West]"
+}
+
+test "a missing giant isn't listed if there's no error" {
+  regions = ["North", "South"].map(name => region(name, [10, 1, 1]))
+  sample = draw_with(regions, [Stage(1), Stage(3)], _ => 0)
+  expect summary(estimated(sample, "missing 10 20", basis: :by_size)) == "360.00 ± none []"
+}
