@@ -74,7 +74,24 @@ fn model_class(people: [Person], name: Str) -> Class? {
   Class { ..class, factor: in_scope.times(answered.reciprocal()) }
 }
 
-fn model_estimate(sample: Sample, people: [Person], classes: [Class]) -> Estimate {
+fn is_missing_giant(person: Person, people: [Person]) -> Bool {
+  half = person.record.weight().times(Fraction(person.x, 2))
+  comparable = those(people, person.class, [:answered]).count(other => {
+    ratio = other.record.weight().times(Fraction(other.x, 1)).times(half.reciprocal())
+    ratio.numerator.compare(ratio.denominator) >= 0
+  })
+
+  person.outcome == :missing and comparable < 2
+}
+
+// Every unit in the sample once, in the hierarchy's order, with a group before its parts.
+fn unit_paths(sample: Sample) -> List<List<Text>> {
+  Set.of(sample.records.flat_map(record => {
+    List.filled_by(record.steps.size, depth => copy record.path()[..=depth])
+  })).keys()
+}
+
+fn model_estimate(sample: Sample, people: [Person], classes: [Class], basis: Basis) -> Estimate {
   var total = 0.0, second_part = 0.0, as_if = Map<List<Text>, F64>()
   for class in classes {
     answered = those(people, class.name, [:answered])
@@ -99,8 +116,13 @@ fn model_estimate(sample: Sample, people: [Person], classes: [Class]) -> Estimat
   }
 
   first = sample.estimate_total(record => as_if.get(record.path()))
-  standard_error = first.standard_error.map(error => (error * error + second_part).sqrt())
-  Estimate { ..first, total, standard_error }
+  error = first.standard_error else return Estimate { total, standard_error: none }
+  giants = people.filter(person => basis == :by_size and is_missing_giant(person, people))
+  borrowed = unit_paths(sample).filter(path => {
+    first.borrowed.has(path) or giants.any(giant => giant.record.path() == path)
+  })
+
+  Estimate { total, standard_error: (error * error + second_part).sqrt(), borrowed }
 }
 
 const mixed: List<Outcome> = [:answered, :answered, :answered, :missing, :out_of_scope]
@@ -120,7 +142,7 @@ test "an adjustment and its estimate are the model's, and so is a refusal" {
     expect refused.is_empty() and adjustment.classes == classes
 
     estimate = adjustment.estimate_total(record => person_of(record, people).y)
-    model = model_estimate(sample, people, classes)
+    model = model_estimate(sample, people, classes, basis)
     expect is_close(estimate.total, model.total) and estimate.borrowed == model.borrowed
     expect is_close(estimate.standard_error else -1.0, model.standard_error else -1.0)
   }

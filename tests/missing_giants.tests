@@ -34,6 +34,24 @@ test "it takes two answers, and exactly half is enough" {
   expect summary(estimated(census(sizes), "missing 20 30 10", basis: :by_size)) == expected
 }
 
+type Half = Int where 1 << 55 <= it <= 1 << 60
+type Gap = Int where -1 <= it <= 1
+
+// Each weight is 5/3, and a float can't tell the answers' sizes from half of the giant's.
+test "weight times size is compared exactly, with the weights that were drawn" (
+  half: Half,
+  first: Gap,
+  second: Gap,
+) {
+  sizes = [2 * half, half + first, half + second]
+  members = List.filled_by(3, i => Unit { name: "{i}", size: sizes[i] })
+  groups = List.filled_by(3, i => Unit { name: "{i}", size: 3, parts: members })
+  sample =
+    draw_with(groups + [Unit { name: "other", parts: members }], [Stage(2), Stage(3)], _ => 0)
+  borrowed = estimated(sample, "missing 1 2 out out out", basis: :by_size).borrowed
+  expect borrowed.has(["0", "0"]) == (first < 0 or second < 0) and borrowed.size <= 1
+}
+
 fn region(name: Str, sizes: [Int]) -> Unit {
   Unit { name, parts: List.filled_by(sizes.size, i => Unit { name: "{i + 1}", size: sizes[i] }) }
 }
