@@ -72,7 +72,7 @@ demo/main.stet is a three-stage survey of districts, schools and pupils. Run it 
 | `Response { outcome, class }` | The outcome is `:answered`, `:missing` (it should have answered) or `:out_of_scope` (it doesn't belong). The class is any text, and is empty by default. |
 | `adjustment.respondents` | Those who answered, in the sample's order. Each has its unchanged `record`, its `class` and its `adjusted_weight()`. |
 | `adjustment.classes` | The classes, in the order of their first records. Each has a `name`, a `factor`, and the counts `answered`, `missing` and `out_of_scope`. |
-| `adjustment.estimate_total(measure)` | The same as a sample's, with the adjusted weights. It only measures the records that answered. |
+| `adjustment.estimate_total(measure)` | The same as a sample's, with the adjusted weights. It only measures the records that answered. By size, `borrowed` also lists any missing giants. |
 | `json.encode(sample)`, `json.decode<Sample>(text)` | Keep a sample until the fieldwork is done. A file that's been edited is refused. |
 
 `draw` fails with a `DesignError` if there are no stages, a sample size or minimum is below 1, or any list is empty, repeats a name, has a size below 1, has sizes that overflow an Int or needs more than the sample size to give each stratum the places that it needs (see "How it samples"). It checks every list, so the seed makes no difference. `estimate_total` fails with an `EstimateError` if a measurement is missing or isn't finite. If some didn't answer, adjust the sample first. `adjust` fails with an `AdjustmentError` if a class has someone missing and fewer than two who answered. It names every such class, so that you can merge them with others.
@@ -183,6 +183,7 @@ standard error 112
 
 - **An adjusted total is only roughly unbiased, and only if the missing are like those who answered in their class.** The standard error doesn't show that bias.
 - **The error can be too low if whole groups refuse,** since it takes each record to go missing by itself. The warnings under "How far to trust a standard error" apply too.
+- **If a giant is missing, the error can be many times too low, even 0.** The answers can't settle it. So by size, `borrowed` also lists a missing record if fewer than two who answered in its class have at least half its weight times size. Those are compared exactly, with the unadjusted weights. Nothing is listed if there's no error, and adjusting by count gives no such warning.
 - **By size, a class's sizes must be on one scale.** A draw only compares the sizes in one list, but a class may have members of several.
 
 Below, w is a record's weight and y is its measurement. By count, x is 1. By size, it's the member's own size, so that a missing giant isn't replaced by one small firm.
@@ -219,7 +220,7 @@ But where they measure much more or less for their size, it's still too high if 
 
 **A lone pick.** That's the only pick in its stratum whose chance is below 1, at any stage, even if certain units were picked beside it. It has nothing of its own kind to be compared with, so it's taken to vary as much, for its size, as all the picks in its list do, including the certain ones. So is a certain group whose own sample gives no error, as when it has one pick.
 
-`estimate.borrowed` lists the path of each such unit whose borrowed variance counts in the error, in the hierarchy's order, with a group before its parts. It's empty if nothing was borrowed, or if there's no error. **Look at it before you quote an error,** since a borrowed one can even be 0, as if from a census.
+`estimate.borrowed` lists the path of each such unit whose borrowed variance counts in the error, in the hierarchy's order, with a group before its parts. After adjusting by size, any missing giants are among them, and no unit is there twice. It's empty if nothing was borrowed, or if there's no error. **Look at it before you quote an error,** since a borrowed one can even be 0, as if from a census.
 
 | When | The error is | Example | Reported ÷ real |
 |-|-|-|-:|
@@ -280,6 +281,6 @@ Each of these is a panic if it fails.
 - Which fault a `DesignError` names, where, and how many places it says are needed.
 - All of `estimate_total`, including its refusals. The list of what was borrowed is compared with a slow model. Standard errors are compared with textbook formulas, a slow model, cases worked by hand and the real spread of 2,000 draws. tests/rough_errors.tests works out each figure in the section on them above.
 - That `adjust` asks about each record once and in order, the order of its classes, and which of them a refusal names.
-- All of an adjustment's `estimate_total`, including that it's exactly the sample's own if everyone answered. It's compared with a slow model, cases worked by hand and the real spread of 300 surveys.
+- All of an adjustment's `estimate_total`, including which missing giants it lists, and that it's exactly the sample's own if everyone answered. It's compared with a slow model, cases worked by hand and the real spread of 300 surveys.
 - That a saved sample reads back as it was, in either form, that one is refused if it was edited, splits a group or disagrees about one, and that fractions are in lowest terms.
 - Size: test/large.stet draws from lists of a million members, which takes under a second for each. test/long_chances.stet times the reading of saved samples that have thousands of stages or digits. test/large_adjustments.stet adjusts 10,000 records whose weights all differ, and estimates from them, in under a second. That time grows with the square of the factor's length, to about 3 seconds for four stages whose sizes have 14 digits.

@@ -7,6 +7,7 @@ import math
 import ./estimate { Estimate, EstimateError }
 import ./factor { Basis, Case }
 import ./fraction { Fraction }
+import ./giants
 import ./record { Record }
 import ./variance { Weighted }
 
@@ -58,7 +59,12 @@ pub fn total(
     filled.push(Weighted { steps: row.case.record.steps, value: measurement * row.w })
   }
 
-  estimate.with_error(math.exact_sum(terms), filled, gap_error)
+  var adjusted = estimate.with_error(math.exact_sum(terms), filled, gap_error)
+  if basis == :by_size and adjusted.standard_error is not none {
+    adjusted.borrowed = giants.added_to(adjusted.borrowed, cases)
+  }
+
+  adjusted
 }
 
 fn Fit.new(answers: [Row], exact: Fraction) -> Fit {

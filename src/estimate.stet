@@ -12,8 +12,9 @@ pub data Estimate {
   standard_error: F64?,
 
   // The path of each unit whose variance was borrowed from the rest of its list and counts in the
-  // standard error, which may then be far off. They're in the hierarchy's order, with a group
-  // before its parts.
+  // standard error, which may then be far off. After adjusting by size, it also has each missing
+  // record that's too large to compare with two who answered. They're in the hierarchy's order,
+  // with a group before its parts.
   borrowed: List<List<Text>> = [],
 }
 
