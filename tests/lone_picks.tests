@@ -1,0 +1,57 @@
+// README.md's ways to avoid lone picks, and to find them before the fieldwork.
+
+import math
+import multistage { Stage, Unit, draw }
+import random
+
+// Sixty small firms, two marked ones and two large ones. A name ends with its measurement.
+fn firms() -> List<Unit> {
+  List.filled_by(60, i => Unit { name: "{i}={i % 5 * 10}", size: 10 })
+    + ["M1=10000", "M2=10000"].map(name => Unit { name, size: 10, always_taken: true })
+    + ["L1=200", "L2=200"].map(name => Unit { name, size: 100 })
+}
+
+data Design { units: List<Unit>, stage: Stage }
+
+// Raises the sample size as far as a refusal asks.
+fn stage_for(units: [Unit], sample_size: Int) -> Stage {
+  _ = draw(units, [Stage(sample_size, 2)], 0) catch e {
+    :sample_too_small(_, needed) = e else panic("the list has no other fault")
+    return Stage(needed, 2)
+  }
+
+  Stage(sample_size, 2)
+}
+
+// Returns the names of the units that are certain, which don't depend on the seed.
+fn certain_in(units: [Unit], stage: Stage) -> List<Text> {
+  records = draw(units, [stage], 0).records
+  records.filter(record => record.chance.is_one()).map(record => copy record.name())
+}
+
+// Sets a list up as README.md advises.
+fn as_advised(take units: List<Unit>, sample_size: Int) -> Design {
+  certain = certain_in(units, stage_for(units, sample_size))
+  for edit unit in units {
+    if certain.has(unit.name) { unit.stratum = "taken" }
+  }
+
+  Design { stage: stage_for(units, sample_size), units }
+}
+
+test "marked and large firms that are set up as advised leave no lone pick, and a fair error" {
+  Design { units, stage } = as_advised(firms(), 10)
+  expect stage == Stage(10, 2)
+  var reported = List<F64>(), real = List<F64>()
+  for seed in 0..2000 {
+    var rng = random.new(seed), shuffled = copy units
+    rng.shuffle(edit shuffled)
+    estimate =
+      draw(shuffled, [stage], seed).estimate_total(record => record.name().cut('=').1?.to_float())
+    expect estimate.borrowed.is_empty()
+    reported.push((estimate.standard_error else panic("there are ten picks")).powi(2))
+    real.push((estimate.total - 21_600.0).powi(2))
+  }
+
+  expect 0.85 < (math.sum(reported) / math.sum(real)).sqrt() < 1.15
+}
