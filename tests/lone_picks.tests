@@ -1,7 +1,7 @@
 // README.md's ways to avoid lone picks, and to find them before the fieldwork.
 
 import math
-import multistage { Stage, Unit, draw }
+import multistage { Sample, Stage, Unit, draw }
 import random
 
 // Sixty small firms, two marked ones and two large ones. A name ends with its measurement.
@@ -54,4 +54,35 @@ test "marked and large firms that are set up as advised leave no lone pick, and 
   }
 
   expect 0.85 < (math.sum(reported) / math.sum(real)).sqrt() < 1.15
+}
+
+// Sizes that differ so much that taking one unit out often makes the next one certain.
+fn uneven_units(edit rng: random.Rng) -> List<Unit> {
+  strata = rng.between(1, 3)
+  List.filled_by(rng.between(1, 30), i => Unit {
+    name: "{i}",
+    size: rng.between(1, 1 << rng.below(10)),
+    stratum: "{rng.below(strata)}",
+    always_taken: rng.below(8) == 0,
+  })
+}
+
+// Returns the path of each first-stage pick that's the only uncertain one in its stratum.
+fn lone_picks(sample: Sample) -> List<List<Text>> {
+  uncertain = sample.records.map(record => record.steps[0]).filter(step => not step.chance.is_one())
+  uncertain
+    .filter(step => uncertain.count(other => other.stratum == step.stratum) == 1)
+    .map(step => [step.name])
+}
+
+test "no list that's set up as advised has a lone pick, and its certain units stay certain" {
+  for seed in 0..2000 {
+    var rng = random.new(seed)
+    before = uneven_units(edit rng)
+    sample_size = rng.between(1, 15)
+    Design { units, stage } = as_advised(before, sample_size)
+    expect lone_picks(draw(units, [stage], seed)) == []
+    expect Set.of(certain_in(units, stage))
+      .has_all(Set.of(certain_in(before, stage_for(before, sample_size))))
+  }
 }
