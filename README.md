@@ -235,7 +235,26 @@ But where they measure much more or less for their size, it's still too high if 
 
 Those are ratios of standard errors, averaged as squares over every possible draw, and one sample's can be further off. A lone pick matters most at the first stage, or inside a certain group.
 
-To avoid lone picks, put the units that are marked or large enough to be certain in a stratum of their own, and set `minimum_per_stratum` to 2 or more, with a sample size to match. The minimum isn't enough by itself, since certain units count toward it.
+### Finding lone picks before the fieldwork
+What's borrowed doesn't depend on the measurements, so estimate from zeros:
+
+```stet
+check = sample.estimate_total(_ => 0.0)
+for path in check.borrowed { Console.print("{path.join(", ")} will borrow its variance.") }
+if check.standard_error is none { Console.print("There will be no standard error.") }
+```
+
+That lists the lone picks and certain groups whose borrowed variance will count in the error. It leaves out a lone pick that's the only pick in its list, and anything below that one, since the stage above accounts for them, or else there's no error. It can't foresee a missing giant. Mend what it finds by changing the design, and not by trying seeds until one passes, which makes the chances false.
+
+### Avoiding lone picks
+A stratum has no lone pick if all its units are marked, or if it has two or more places and no certain unit. To get there, put the list in its final order, and then:
+1. Set `minimum_per_stratum` to 2 or more. Whenever a draw is refused as too small, raise the sample size to what it asks for.
+2. Draw from the list, and see which units have a chance of 1. **Mark them all, and move them to a stratum that has only marked units.** A stratum of their own isn't enough, since unmarked large units can lose their certainty there.
+3. Repeat step 2 until it finds no more, since taking some units out can make others certain.
+
+That works for any list, but here's where it stops:
+- **It can need a larger sample,** with a place for each marked unit and two for each other stratum. If you can't afford that, merge strata and start again, or accept a lone pick.
+- **It covers one list, at one sample size.** Do it for every list of every stage, by drawing from that list alone with its stage, and then no variance is borrowed. Do it again if you change a list or its stage. Even a shuffle can move a place between strata that tie for it.
 
 ## What's proved
 **Drawing.** These hold for `draw` and `draw_with`, whatever the seed or the random starts. The claims are in multistage.stet and src/rules.stet.
@@ -280,6 +299,7 @@ Each of these is a panic if it fails.
 - That a draw doesn't panic at the limits of its sizes, stages and starts.
 - Which fault a `DesignError` names, where, and how many places it says are needed.
 - All of `estimate_total`, including its refusals. The list of what was borrowed is compared with a slow model. Standard errors are compared with textbook formulas, a slow model, cases worked by hand and the real spread of 2,000 draws. tests/rough_errors.tests works out each figure in the section on them above.
+- That the way to avoid lone picks works, which is tried on 2,000 uneven lists, and that the check before the fieldwork finds what will be borrowed.
 - That `adjust` asks about each record once and in order, the order of its classes, and which of them a refusal names.
 - All of an adjustment's `estimate_total`, including which missing giants it lists, and that it's exactly the sample's own if everyone answered. It's compared with a slow model, cases worked by hand and the real spread of 300 surveys.
 - That a saved sample reads back as it was, in either form, that one is refused if it was edited, splits a group or disagrees about one, and that fractions are in lowest terms.

@@ -1,8 +1,9 @@
 // README.md's ways to avoid lone picks, and to find them before the fieldwork.
 
 import math
-import multistage { Sample, Stage, Unit, draw }
+import multistage { Sample, Stage, Unit, draw, draw_with }
 import random
+import ./helpers { random_sample }
 
 // Sixty small firms, two marked ones and two large ones. A name ends with its measurement.
 fn firms() -> List<Unit> {
@@ -31,12 +32,20 @@ fn certain_in(units: [Unit], stage: Stage) -> List<Text> {
 
 // Sets a list up as README.md advises.
 fn as_advised(take units: List<Unit>, sample_size: Int) -> Design {
-  certain = certain_in(units, stage_for(units, sample_size))
-  for edit unit in units {
-    if certain.has(unit.name) { unit.stratum = "taken" }
-  }
+  var stage = stage_for(units, sample_size)
+  loop {
+    certain = certain_in(units, stage)
+    misplaced = units.any(unit => certain.has(unit.name) and unit.stratum != "taken")
+    if not misplaced { return Design { units, stage } }
+    for edit unit in units {
+      if certain.has(unit.name) {
+        unit.always_taken = true
+        unit.stratum = "taken"
+      }
+    }
 
-  Design { stage: stage_for(units, sample_size), units }
+    stage = stage_for(units, stage.sample_size)
+  }
 }
 
 test "marked and large firms that are set up as advised leave no lone pick, and a fair error" {
@@ -85,4 +94,38 @@ test "no list that's set up as advised has a lone pick, and its certain units st
     expect Set.of(certain_in(units, stage))
       .has_all(Set.of(certain_in(before, stage_for(before, sample_size))))
   }
+}
+
+test "nothing is borrowed if the lists of every stage are set up as advised" (seed: Int) {
+  var rng = random.new(seed)
+  groups = as_advised(uneven_units(edit rng), rng.between(1, 15))
+  members = as_advised(uneven_units(edit rng), rng.between(1, 15))
+  units = groups.units.map(unit => Unit { ..unit, parts: members.units })
+  estimate = draw(units, [groups.stage, members.stage], seed).estimate_total(_ => 1.0)
+  expect estimate.standard_error is not none and estimate.borrowed.is_empty()
+}
+
+test "the check before the fieldwork finds the large firm that shares the marked firms' stratum" {
+  var units = firms()
+  for edit unit in units[60..] { unit.stratum = "big" }
+  sample = draw_with(units, [Stage(10, 2)], _ => 0)
+  expect sample.estimate_total(_ => 0.0).borrowed == [["L1=200"]]
+}
+
+test "that check finds just the lone picks of one stage" (seed: Int) {
+  var rng = random.new(seed)
+  units = uneven_units(edit rng).map(unit => Unit { ..unit, always_taken: false })
+  sample = draw(units, [Stage(rng.between(3, 15))], seed)
+  expect sample.estimate_total(_ => 0.0).borrowed == lone_picks(sample)
+}
+
+test "at any depth, it says what the real estimate will borrow, and if it will have an error" (
+  seed: Int,
+) {
+  var rng = random.new(seed)
+  sample = random_sample(seed)
+  before = sample.estimate_total(_ => 0.0)
+  after = sample.estimate_total(_ => rng.normal())
+  expect before.borrowed == after.borrowed
+  expect (before.standard_error is none) == (after.standard_error is none)
 }
