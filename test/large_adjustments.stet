@@ -1,23 +1,27 @@
-// Adjusts 10,000 records whose weights all differ, so that their exact factor is very long.
-import multistage { Basis, Fraction, Response, Sample, Stage, Unit }
+// Adjusts samples whose weights all differ, so that their exact factor is very long.
+import bytes { Bytes }
+import json { Json }
+import multistage { Adjustment, Basis, Fraction, Response, Sample, Stage, Unit }
 import random
 
 data Result { factor: Fraction, total: F64 }
 
-// Every fourth record is missing, and the others measure their own size. The limit on the time
-// leaves room for a slow machine.
+fn with_every_fourth_missing(sample: Sample, basis: Basis) -> Adjustment {
+  var asked = 0
+  sample.adjust(_ => {
+    asked += 1
+    Response { outcome: if asked % 4 == 0 { :missing } else { :answered } }
+  }, basis)
+}
+
+// Those who answered measure their own size. The limits on the time leave room for a slow machine.
 fn survey(title: Str, sample: Sample, basis: Basis) -> Result {
   if Set.of(sample.records.map(record => "{record.chance}")).size != 10_000 {
     panic("the sample should have 10,000 different weights")
   }
 
   started = Clock.monotonic()
-  var asked = 0
-  adjustment = sample.adjust(_ => {
-    asked += 1
-    Response { outcome: if asked % 4 == 0 { :missing } else { :answered } }
-  }, basis)
-
+  adjustment = with_every_fourth_missing(sample, basis)
   estimate = adjustment.estimate_total(record => F64((try record.steps.last()).size))
   estimated = Clock.monotonic()
   if estimated - started > 10s { panic("adjusting and estimating were too slow") }
@@ -39,6 +43,26 @@ fn check(found: Str, expected: Str) {
   if found != expected { panic("found {found}, and not {expected}") }
 }
 
+data Kept is Json, Bytes { factor: Fraction }
+
+fn read_back(form: Str, kept: Kept, save_and_read: fn(Kept) -> Kept?) {
+  started = Clock.monotonic()
+  if save_and_read(kept) != kept { panic("the factor didn't read back") }
+  taken = Clock.monotonic() - started
+  Console.print("a million firms: factor saved and read as {form} in {taken}")
+  if taken > 10s { panic("saving and reading were too slow") }
+}
+
+fn survey_a_million() {
+  firms = List.filled_by(1_000_000, i => Unit { name: "{i}", size: i + 1 })
+  sample = multistage.draw_with(firms, [Stage(200_000)], _ => 0)
+  adjustment = with_every_fourth_missing(sample, :by_count)
+
+  kept = Kept { factor: adjustment.classes[0].factor }
+  read_back("JSON", kept, value => json.try_decode<Kept>(json.encode(value)))
+  read_back("bytes", kept, value => bytes.try_decode<Kept>(bytes.encode(value)))
+}
+
 fn main() {
   firms = List.filled_by(50_000, i => Unit { name: "{i}", size: i + 1 })
   sample = multistage.draw_with(firms, [Stage(10_000)], _ => 0)
@@ -55,4 +79,6 @@ fn main() {
   var rng = random.new(1)
   giants = firms.map(firm => Unit { ..firm, size: rng.between(1, 200_000_000_000_000) })
   _ = survey("sizes of 15 digits", multistage.draw(giants, [Stage(10_000)], 1), :by_count)
+
+  survey_a_million()
 }

@@ -25,3 +25,12 @@ test "the factor and an adjusted weight of 10,000 records read back" {
     expect reads_back(fraction)
   }
 }
+
+// Each squaring doubles the digits, to over 100,000.
+test "a fraction reads back at any length, whichever of its parts is long" {
+  var fraction = each(Fraction(11, 1), Fraction(1, 11), Fraction(11, 13))
+  for _ in 0..17 {
+    fraction = fraction.times(fraction)
+    expect reads_back(fraction)
+  }
+}
