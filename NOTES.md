@@ -19,6 +19,7 @@ None.
 13. A hierarchy with no marks gives exactly the sample that it did before there were marks, from the same starts. A million members draw in about a second.
 14. Draws with one seed are independent if they differ in their stages, or in the name, stratum, size or order of any unit that a stage could pick. Marks, and lists below the last stage, are no difference.
 15. A missing giant is always listed as borrowed beside an error by size. That's a missing record for which fewer than two who answered in its class have at least half its unadjusted weight times size.
+16. A weight or a factor that I save reads back exactly, however long it is.
 
 ## Other rules
 - A later stage's sample size is for each chosen group, so 4, 2 and 5 mean four districts, two schools in each, and five pupils in each school.

@@ -194,12 +194,14 @@ Let m be a class's sum of w·y over its sum of w·x, both over its answered reco
 1. The usual variance of the whole drawn sample, as if an answered record measured m·x + f·e, a missing one m·x, and one out of scope 0. If this gives no error, there's none. What it borrowed is listed, even if that unit didn't answer.
 2. For each class with anyone missing, and r who answered, f·(f − 1)·r/(r − 1) times the sum of w·e² over those r. So a census with gaps has an error.
 
-An adjustment isn't saved. Save the sample, and adjust it again, since a `Fraction` with a part of over 5,000 digits doesn't read back from text.
+An adjustment isn't saved, so save the sample and adjust it again. You can keep a factor or a weight in a type of your own, as JSON or as bytes, and it reads back exactly, however long it is. Save the `Fraction` itself, since JSON refuses a bare `numerator` of over 5,000 digits.
+
+**A stranger's vast fraction can stall its reader.** The time to read one grows with the square of its length, to about 8 seconds for 2 MB. So limit the size of a file that you don't trust before you read it.
 
 ## Saved samples
 A sample's JSON has its records and a checksum. Reading it fails if a record was deleted, added or moved, or if a name, stratum, size or chance was changed. Spacing, escapes and the order of keys make no difference.
 - **The checksum guards against accidents, and doesn't stop a forger,** who can work out a new one.
-- **A stranger's file with a vast number of stages can stall or stop its reader.** Stages have no limit. The time to read a record grows with the square of its length, and estimating from one with half a million stages runs out of stack.
+- **A stranger's file with a vast fraction or a vast number of stages can stall or stop its reader.** Neither has a limit. The time to read a record grows with the square of its length, and estimating from one with half a million stages runs out of stack.
 - A file from an earlier version, which is a bare list of records, still opens. It has no checksum, so it's only refused if it's malformed or contradicts itself. Save it again to give it one.
 - Only JSON has the checksum. A sample that you save in another format, inside a type of your own, has none.
 
@@ -303,4 +305,5 @@ Each of these is a panic if it fails.
 - That `adjust` asks about each record once and in order, the order of its classes, and which of them a refusal names.
 - All of an adjustment's `estimate_total`, including which missing giants it lists, and that it's exactly the sample's own if everyone answered. It's compared with a slow model, cases worked by hand and the real spread of 300 surveys.
 - That a saved sample reads back as it was, in either form, that one is refused if it was edited, splits a group or disagrees about one, and that fractions are in lowest terms.
-- Size: test/large.stet draws from lists of a million members, which takes under a second for each. test/long_chances.stet times the reading of saved samples that have thousands of stages or digits. test/large_adjustments.stet adjusts 10,000 records whose weights all differ, and estimates from them, in under a second. That time grows with the square of the factor's length, to about 3 seconds for four stages whose sizes have 14 digits.
+- That a fraction reads back from JSON and from bytes, at lengths from 3 digits to over 100,000.
+- Size: test/large.stet draws from lists of a million members, which takes under a second for each. test/long_chances.stet times the reading of saved samples that have thousands of stages or digits. test/large_adjustments.stet adjusts 10,000 records whose weights all differ, and estimates from them, in under a second. That time grows with the square of the factor's length, to about 3 seconds for four stages whose sizes have 14 digits. It also saves the factor of 200,000 records and reads it back, in under a second.

@@ -1,6 +1,7 @@
 // Exact fractions, for chances and weights.
 
 import big { Nat }
+import system
 
 // A fraction above 0, in lowest terms. Its parts can be of any size, since a product of only two
 // stage chances may already be too long for an Int.
@@ -17,10 +18,11 @@ pub Fraction is Shown, FromText {
     if @denominator == Nat.from_u64(1) { "{@numerator}" } else { "{@numerator}/{@denominator}" }
   }
 
+  // A factor can be of any length, so a limit here would refuse something that was saved.
   fn read(text: Str) -> Fraction? {
     (top, bottom) = text.cut('/')
-    numerator = try Nat.parse_decimal(top)
-    denominator = try Nat.parse_decimal(bottom else "1")
+    numerator = try Nat.parse_decimal(top, system.no_limit)
+    denominator = try Nat.parse_decimal(bottom else "1", system.no_limit)
     if numerator.is_zero() or denominator.is_zero() { return none }
     reduced(numerator, denominator)
   }

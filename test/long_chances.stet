@@ -21,7 +21,7 @@ fn saved_record(name: Int, stages: Size, digits: Size, edit rng: random.Rng) -> 
 fn main() {
   var rng = random.new(1)
   for records in [10, 3, 1] {
-    for digits in [5000, 300, 18, 2] {
+    for digits in [124_000 / records, 5000, 300, 18, 2] {
       stages = 250_000 / records / (2 * digits + 47)
       saved = List.filled_by(records, name => saved_record(name, stages, digits, edit rng))
       started = Clock.monotonic()
