@@ -1,6 +1,7 @@
 // Adjusts samples whose weights all differ, so that their exact factor is very long.
 import bytes { Bytes }
 import json { Json }
+import math
 import multistage { Adjustment, Basis, Fraction, Response, Sample, Stage, Unit }
 import random
 
@@ -43,6 +44,16 @@ fn check(found: Str, expected: Str) {
   if found != expected { panic("found {found}, and not {expected}") }
 }
 
+// Lists the adjusted weights as README.md says to.
+fn float_weights(title: Str, adjustment: Adjustment) -> List<F64> {
+  started = Clock.monotonic()
+  weights = adjustment.respondents.map(respondent => respondent.adjusted_weight().to_float())
+  taken = Clock.monotonic() - started
+  Console.print("{title}: {weights.size} floats listed in {taken}")
+  if taken > 3s { panic("listing the weights as floats was too slow") }
+  weights
+}
+
 data Kept is Json, Bytes { factor: Fraction }
 
 fn read_back(form: Str, kept: Kept, save_and_read: fn(Kept) -> Kept?) {
@@ -57,6 +68,12 @@ fn survey_a_million() {
   firms = List.filled_by(1_000_000, i => Unit { name: "{i}", size: i + 1 })
   sample = multistage.draw_with(firms, [Stage(200_000)], _ => 0)
   adjustment = with_every_fourth_missing(sample, :by_count)
+
+  weights = float_weights("a million firms", adjustment)
+  check("{weights.size}", "150000")
+  check(weights[0].to_fixed(2), "2691900.09")
+  check(weights[weights.size - 1].to_fixed(6), "2.691914")
+  check(math.exact_sum(weights).to_fixed(2), "3498369.16")
 
   kept = Kept { factor: adjustment.classes[0].factor }
   read_back("JSON", kept, value => json.try_decode<Kept>(json.encode(value)))
