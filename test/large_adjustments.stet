@@ -80,6 +80,25 @@ fn survey_a_million() {
   read_back("bytes", kept, value => bytes.try_decode<Kept>(bytes.encode(value)))
 }
 
+// Listing has to be quick whatever made the factor long, and each float has to be near its exact
+// weight. Those are slow to work out, so only some are compared.
+fn list_two_stages(basis: Basis) {
+  var rng = random.new(1)
+  groups = List.filled_by(60_000, i => Unit {
+    name: "{i}",
+    size: rng.between(1, 1_000_000_000),
+    parts: List.filled_by(5, j => Unit { name: "{j}", size: rng.between(1, 1000) }),
+  })
+
+  sample = multistage.draw(groups, [Stage(25_000), Stage(4)], 1)
+  adjustment = with_every_fourth_missing(sample, basis)
+  weights = float_weights("two stages, {basis}", adjustment)
+  for i in 0..weights.size by 500 {
+    exact = adjustment.respondents[i].adjusted_weight().to_float()
+    if (weights[i] - exact).abs() > exact * 1e-12 { panic("a float is far from its weight") }
+  }
+}
+
 fn main() {
   firms = List.filled_by(50_000, i => Unit { name: "{i}", size: i + 1 })
   sample = multistage.draw_with(firms, [Stage(10_000)], _ => 0)
@@ -97,5 +116,6 @@ fn main() {
   giants = firms.map(firm => Unit { ..firm, size: rng.between(1, 200_000_000_000_000) })
   _ = survey("sizes of 15 digits", multistage.draw(giants, [Stage(10_000)], 1), :by_count)
 
+  for basis in Basis.all { list_two_stages(basis) }
   survey_a_million()
 }
