@@ -20,6 +20,7 @@ None.
 14. Draws with one seed are independent if they differ in their stages, or in the name, stratum, size or order of any unit that a stage could pick. Marks, and lists below the last stage, are no difference.
 15. A missing giant is always listed as borrowed beside an error by size. That's a missing record for which fewer than two who answered in its class have at least half its unadjusted weight times size.
 16. A weight or a factor that I save reads back exactly, however long it is.
+17. An adjusted weight's float is within one part in 10^12 of the exact weight, and listing those of 200,000 records takes a few seconds at most.
 
 ## Other rules
 - A later stage's sample size is for each chosen group, so 4, 2 and 5 mean four districts, two schools in each, and five pupils in each school.

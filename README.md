@@ -70,7 +70,7 @@ demo/main.stet is a three-stage survey of districts, schools and pupils. Run it 
 | `sample.estimate_total(measure)` | Returns the `total`, its `standard_error`, and `borrowed`, the paths of any units whose part of that error was borrowed from others (see "A lone pick" below). For a subgroup's total, measure the records outside it as 0. |
 | `sample.adjust(response_of, basis)` | Returns an `Adjustment` for those who didn't answer. It asks about each record once, in order. The basis is `:by_count`, which is the default, or `:by_size`. |
 | `Response { outcome, class }` | The outcome is `:answered`, `:missing` (it should have answered) or `:out_of_scope` (it doesn't belong). The class is any text, and is empty by default. |
-| `adjustment.respondents` | Those who answered, in the sample's order. Each has its unchanged `record`, its `class` and its `adjusted_weight()`. |
+| `adjustment.respondents` | Those who answered, in the sample's order. Each has its unchanged `record`, its `class`, its exact `adjusted_weight()`, and `adjusted_weight_float()`, which is quicker. |
 | `adjustment.classes` | The classes, in the order of their first records. Each has a `name`, a `factor`, and the counts `answered`, `missing` and `out_of_scope`. |
 | `adjustment.estimate_total(measure)` | The same as a sample's, with the adjusted weights. It only measures the records that answered. By size, `borrowed` also lists any missing giants. |
 | `json.encode(sample)`, `json.decode<Sample>(text)` | Keep a sample until the fieldwork is done. A file that's been edited is refused. |
@@ -188,7 +188,13 @@ standard error 112
 
 Below, w is a record's weight and y is its measurement. By count, x is 1. By size, it's the member's own size, so that a missing giant isn't replaced by one small firm.
 
-A class's factor, f, is the sum of w·x over its answered and missing records, divided by that over its answered ones. It's 1 if nobody is missing. Records that are out of scope pass on no weight. An adjusted weight is w·f, and the total is the sum of w·f·y. Factors and adjusted weights are exact, and can have many thousands of digits if the weights all differ, so use `to_float()` to show them.
+A class's factor, f, is the sum of w·x over its answered and missing records, divided by that over its answered ones. It's 1 if nobody is missing. Records that are out of scope pass on no weight. An adjusted weight is w·f, and the total is the sum of w·f·y.
+
+Factors and adjusted weights are exact, and can have many thousands of digits if the weights all differ, so show a factor with `to_float()`. Such weights are slow to work out exactly, so list them as floats like this. Each is within one part in 10^12 of the exact weight, or is infinity if that's too large for a float:
+
+```stet
+weights = adjustment.respondents.map(respondent => respondent.adjusted_weight_float())
+```
 
 Let m be a class's sum of w·y over its sum of w·x, both over its answered records, and let e be y − m·x. The variance is the sum of two parts:
 1. The usual variance of the whole drawn sample, as if an answered record measured m·x + f·e, a missing one m·x, and one out of scope 0. If this gives no error, there's none. What it borrowed is listed, even if that unit didn't answer.
@@ -284,7 +290,7 @@ The check that `adjust` makes is proved to fail exactly when a class has someone
 **Where the proofs stop.**
 - **They don't cover the randomness.** A reported chance is the real one only if every start is equally likely, whatever came before it. That a seed gives such starts, and that a draw uses your own unchanged, is only tested.
 - **They cover one draw at a time.** That different draws with one seed are independent is only tested.
-- **Totals and standard errors are only tested.** So are reading a hierarchy from JSON, and turning a `Fraction` into text or a float.
+- **Totals and standard errors are only tested.** So are reading a hierarchy from JSON, turning a `Fraction` into text or a float and reading it back, and an adjusted weight's float.
 - They don't rule out a panic, and they take the claims of Stet's own libraries as given.
 
 ## What's checked at run time
@@ -302,8 +308,9 @@ Each of these is a panic if it fails.
 - Which fault a `DesignError` names, where, and how many places it says are needed.
 - All of `estimate_total`, including its refusals. The list of what was borrowed is compared with a slow model. Standard errors are compared with textbook formulas, a slow model, cases worked by hand and the real spread of 2,000 draws. tests/rough_errors.tests works out each figure in the section on them above.
 - That the way to avoid lone picks works, which is tried on 2,000 uneven lists, and that the check before the fieldwork finds what will be borrowed.
+- That `adjusted_weight_float()` is within one part in 10^12 of the exact weight.
 - That `adjust` asks about each record once and in order, the order of its classes, and which of them a refusal names.
 - All of an adjustment's `estimate_total`, including which missing giants it lists, and that it's exactly the sample's own if everyone answered. It's compared with a slow model, cases worked by hand and the real spread of 300 surveys.
 - That a saved sample reads back as it was, in either form, that one is refused if it was edited, splits a group or disagrees about one, and that fractions are in lowest terms.
 - That a fraction reads back from JSON and from bytes, at lengths from 3 digits to over 100,000.
-- Size: test/large.stet draws from lists of a million members, which takes under a second for each. test/long_chances.stet times the reading of saved samples that have thousands of stages or digits. test/large_adjustments.stet adjusts 10,000 records whose weights all differ, and estimates from them, in under a second. That time grows with the square of the factor's length, to about 3 seconds for four stages whose sizes have 14 digits. It also saves the factor of 200,000 records and reads it back, in under a second.
+- Size: test/large.stet draws from lists of a million members, which takes under a second for each. test/long_chances.stet times the reading of saved samples that have thousands of stages or digits. test/large_adjustments.stet adjusts 10,000 records whose weights all differ, and estimates from them, in under a second. That time grows with the square of the factor's length, to about 3 seconds for four stages whose sizes have 14 digits. From 200,000 records, it also lists the adjusted weights as floats, and saves the factor and reads it back, each in under a second.

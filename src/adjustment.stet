@@ -14,17 +14,20 @@ pub data Response { outcome: Outcome, class: Text = "" }
 pub data Class { name: Text, factor: Fraction, answered: Int, missing: Int, out_of_scope: Int }
 
 // A record that answered, with the chance, weight and steps that it was drawn with. A factor can
-// have many thousands of digits, so a class's respondents share one copy.
+// have many thousands of digits, so a class's respondents share one copy, and it's only turned into
+// a float once.
 pub type Respondent {
   pub readonly record: Record,
   pub readonly class: Text,
   factor: Frozen<Fraction>,
+  float_factor: F64,
 }
   claim @factor.numerator.value() >= @factor.denominator.value()
 
 pub Respondent is Equal
 
-// Returns the record's weight times its class's factor, which is worked out on each call.
+// Returns the record's weight times its class's factor, which is worked out on each call, in a time
+// that grows with the factor's length.
 pub fn Respondent.adjusted_weight(self) -> Fraction {
   spec numerator = @record.chance.denominator.value()
   spec denominator = @record.chance.numerator.value()
@@ -38,6 +41,10 @@ pub fn Respondent.adjusted_weight(self) -> Fraction {
 
   @record.weight().times(@factor.value)
 }
+
+// Returns the adjusted weight to within one part in 10^12, or infinity if it's too large for a
+// float. This is quick however long the factor is.
+pub fn Respondent.adjusted_weight_float(self) -> F64 { @record.weight().to_float() * @float_factor }
 
 // The respondents are in the sample's order, and the classes in the order of their first records.
 pub type Adjustment {
@@ -180,9 +187,11 @@ fn respondents_of(cases: [Case], classes: [Class]) -> List<Respondent> {
   claim are_respondents_of(result, cases, classes)
 
   factors = Map.of(classes, class => (class.name, Frozen.of(class.factor)))
+  floats = Map.of(classes, class => (class.name, class.factor.to_float()))
   cases.filter(case => case.outcome == :answered).map(case => Respondent {
     record: case.record,
     class: case.class,
     factor: factors.get(case.class) else panic("every class is listed"),
+    float_factor: floats[case.class],
   })
 }

@@ -47,7 +47,7 @@ fn check(found: Str, expected: Str) {
 // Lists the adjusted weights as README.md says to.
 fn float_weights(title: Str, adjustment: Adjustment) -> List<F64> {
   started = Clock.monotonic()
-  weights = adjustment.respondents.map(respondent => respondent.adjusted_weight().to_float())
+  weights = adjustment.respondents.map(respondent => respondent.adjusted_weight_float())
   taken = Clock.monotonic() - started
   Console.print("{title}: {weights.size} floats listed in {taken}")
   if taken > 3s { panic("listing the weights as floats was too slow") }

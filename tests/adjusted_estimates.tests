@@ -137,3 +137,10 @@ test "a weight that's too large for a float is refused here too" {
   results = each("0 0 missing", "1 2 missing", "1 2 3", "out out out")
   expect estimated(unlikely_members(17, 1), results, basis: each(Basis.all)) fails :too_large
 }
+
+test "an adjusted weight's float is only infinite if the weight is too large for one" {
+  near = adjusted(unlikely_members(16, 1), "1 2 missing").respondents[0]
+  expect is_close(near.adjusted_weight_float(), 1.5 * 2.0.powi(63 * 16))
+  beyond = adjusted(unlikely_members(17, 1), "1 2 missing").respondents[0]
+  expect beyond.adjusted_weight_float() == F64.infinity()
+}

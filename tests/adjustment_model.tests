@@ -174,6 +174,17 @@ test "no weight is lost, invented or lowered, and no chance is changed" {
   }
 }
 
+test "each weight's float is within one part in 10^12 of it, whatever its class" {
+  basis = each(Basis.all)
+  for seed in 0..400 {
+    sample = random_sample(seed)
+    people = random_people(sample, mixed, basis, seed)
+    for one in (adjust(sample, people, basis) catch _ { continue }).respondents {
+      expect (one.adjusted_weight_float() / one.adjusted_weight().to_float() - 1.0).abs() <= 1e-12
+    }
+  }
+}
+
 test "if everyone answered, the weights and the estimate are exactly the unadjusted ones" (
   seed: Int,
   basis: Basis,
