@@ -1,7 +1,7 @@
 import json
-import multistage { Basis, Estimate, Sample, Stage, Unit, draw_with }
-import ./fieldwork { adjusted, equal_units, estimated, three_firms, three_schools }
-import ./helpers { group, is_close, lone_member }
+import multistage { Basis, Estimate, Sample, Stage, Unit }
+import ./fieldwork { adjusted, estimated, three_firms, three_schools }
+import ./helpers { equal_sample, estimate_of, from_first_starts, group, is_close, lone_member }
 
 fn summary(estimate: Estimate) -> Text {
   "{estimate.total.to_fixed(2)} ± {estimate.standard_error?.to_fixed(2) else "none"}"
@@ -14,7 +14,7 @@ fn has_variance(estimate: Estimate, variance: F64) -> Bool {
 }
 
 test "the variance has a part for the drawing and a part for the missing" {
-  drawn = equal_units(5, 20)
+  drawn = equal_sample(5, 20)
   sample = each(drawn, json.decode<Sample>(json.encode(drawn)))
   estimate = estimated(sample, "10 missing 20 out missing")
   expect estimate.total == 240.0 and summary(estimate) == "240.00 ± 80.62"
@@ -22,7 +22,7 @@ test "the variance has a part for the drawing and a part for the missing" {
 }
 
 test "a record that answered has to have a finite measurement" {
-  adjustment = adjusted(equal_units(5, 20), "10 missing 20 out missing")
+  adjustment = adjusted(equal_sample(5, 20), "10 missing 20 out missing")
   var measurements = Map<Text, F64>.of_pairs([("0", 10.0)])
   expect adjustment.estimate_total(record => measurements.get(record.name())) fails :unmeasured([
     "8",
@@ -34,7 +34,7 @@ test "a record that answered has to have a finite measurement" {
 }
 
 test "each estimate measures just those who answered, once each and in order" {
-  adjustment = adjusted(equal_units(6, 6), "1 1 missing out 1 1", "even odd")
+  adjustment = adjusted(equal_sample(6, 6), "1 1 missing out 1 1", "even odd")
   for _ in 0..2 {
     var measured = List<Text>()
     _ = adjustment.estimate_total(record => {
@@ -47,15 +47,15 @@ test "each estimate measures just those who answered, once each and in order" {
 }
 
 test "a sample that's all out of scope has a total and an error of 0" {
-  expect estimated(equal_units(5, 20), "out out out out out")
+  expect estimated(equal_sample(5, 20), "out out out out out")
     == Estimate { total: 0.0, standard_error: 0.0 }
 }
 
 test "a census with gaps has the error of a sample of those who answered" {
-  estimate = estimated(equal_units(4, 4), "10 20 missing missing")
+  estimate = estimated(equal_sample(4, 4), "10 20 missing missing")
   expect summary(estimate) == "60.00 ± 14.14" and estimate.borrowed.is_empty()
   expect has_variance(estimate, 200.0)
-  expect has_variance(estimated(equal_units(2, 4), "10 20"), 200.0)
+  expect has_variance(estimated(equal_sample(2, 4), "10 20"), 200.0)
 }
 
 test "a school where nobody answered still counts as a pick" {
@@ -67,8 +67,7 @@ test "a school where nobody answered still counts as a pick" {
 
 test "if all the pupils answered, the estimate is exactly the unadjusted one" {
   estimate = estimated(three_schools(), "20 25 2 3 5 7", "girls boys")
-  var left = [20.0, 25.0, 2.0, 3.0, 5.0, 7.0].reversed()
-  expect estimate == three_schools().estimate_total(_ => left.pop())
+  expect estimate == estimate_of(three_schools(), [20.0, 25.0, 2.0, 3.0, 5.0, 7.0])
   expect summary(estimate) == "160.00 ± 31.79"
 }
 
@@ -80,7 +79,7 @@ test "a missing giant is estimated by count or by size" {
 
 fn regions(picks: Int, members: Int) -> Sample {
   units = ["North", "South", "West"].map(name => group(name, 1, 3))
-  draw_with(units, [Stage(picks), Stage(members)], _ => 0)
+  from_first_starts(units, [Stage(picks), Stage(members)])
 }
 
 test "a unit that borrowed its variance is listed, even if it didn't answer" {
@@ -96,21 +95,21 @@ test "if the drawing gives no error, there's none" {
 
 test "a total or a variance that overflows is refused" {
   expect estimated(regions(1, 3), "7e307 7e307 missing") fails :too_large
-  expect estimated(equal_units(4, 4), "1e200 2e200 missing missing") fails :too_large
-  expect estimated(equal_units(5, 20), "1e200 missing 1e200 out missing") fails :too_large
+  expect estimated(equal_sample(4, 4), "1e200 2e200 missing missing") fails :too_large
+  expect estimated(equal_sample(5, 20), "1e200 missing 1e200 out missing") fails :too_large
 
   // Each part of this variance fits, but their sum doesn't.
-  expect estimated(equal_units(5, 20), "1.7e153 missing 3.4e153 out missing") fails :too_large
+  expect estimated(equal_sample(5, 20), "1.7e153 missing 3.4e153 out missing") fails :too_large
 }
 
 test "tiny measurements keep both parts of their error" {
-  estimate = estimated(equal_units(5, 20), "10e-300 missing 20e-300 out missing")
+  estimate = estimated(equal_sample(5, 20), "10e-300 missing 20e-300 out missing")
   expect is_close(error_of(estimate) * 1e300, 6500.0.sqrt())
 }
 
 test "a factor that rounds to 1 still adds its error" {
   sizes = [("a", 1_000_000_000_000_000_000), ("b", 1_000_000_000_000_000_000), ("c", 2)]
-  census = draw_with(sizes.map(((name, size)) => Unit { name, size }), [Stage(3)], _ => 0)
+  census = from_first_starts(sizes.map(((name, size)) => Unit { name, size }), [Stage(3)])
   expect has_variance(estimated(census, "1e9 3e9 missing", basis: :by_size), 4.0)
 }
 
@@ -123,7 +122,7 @@ fn unlikely_members(depth: Size, size: Int) -> Sample {
   }
 
   tops = ["a", "b", "c"].map(name => Unit { name, parts: units })
-  draw_with(tops, [Stage(3)] + List.filled(depth + 1, Stage(1)), _ => 0)
+  from_first_starts(tops, [Stage(3)] + List.filled(depth + 1, Stage(1)))
 }
 
 test "equal sizes give the same error as counts, even if weight times size overflows a float" {

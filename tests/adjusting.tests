@@ -1,6 +1,7 @@
 import json
 import multistage { Adjustment, AdjustmentError, Basis, Class, Fraction, Response, Sample }
-import ./fieldwork { adjusted, equal_units, three_firms, three_schools }
+import ./fieldwork { adjusted, three_firms, three_schools }
+import ./helpers { equal_sample }
 
 fn factors(adjustment: Adjustment) -> List<Text> {
   adjustment.classes.map(class => "{class.name} {class.factor}")
@@ -11,7 +12,7 @@ fn weights(adjustment: Adjustment) -> List<Text> {
 }
 
 test "the missing pass on their weight, and those out of scope don't" {
-  drawn = equal_units(5, 20)
+  drawn = equal_sample(5, 20)
   sample = each(drawn, json.decode<Sample>(json.encode(drawn)))
   adjustment = adjusted(sample, "10 missing 20 out missing")
   expect adjustment.classes
@@ -24,7 +25,7 @@ test "the missing pass on their weight, and those out of scope don't" {
 }
 
 test "a sample that's all out of scope has no respondents, and a factor of 1" {
-  adjustment = adjusted(equal_units(5, 20), "out out out out out")
+  adjustment = adjusted(equal_sample(5, 20), "out out out out out")
   expect adjustment.respondents.is_empty()
   expect adjustment.classes
     == [Class { name: "all", factor: Fraction(1, 1), answered: 0, missing: 0, out_of_scope: 5 }]
@@ -72,7 +73,7 @@ test "a missing giant counts for more by size than by count, which is the defaul
 
 test "classes are the same only if their texts are" {
   names = ["a", "A", "a ", "", "a"]
-  adjustment = equal_units(5, 5).adjust(record => Response {
+  adjustment = equal_sample(5, 5).adjust(record => Response {
     outcome: :answered,
     class: names[record.name().to_int() else panic("the names are digits")],
   })

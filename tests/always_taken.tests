@@ -1,9 +1,9 @@
 // Units that are marked as always taken. Every draw is from starts of 0, unless a test has a seed.
 
 import json
-import multistage { Sample, Stage, Unit, draw, draw_with }
+import multistage { Sample, Stage, Unit, draw }
 import ./fieldwork { adjusted, estimated }
-import ./helpers { is_close }
+import ./helpers { estimate_of, from_first_starts, is_close }
 
 // Units that are named A, B, C and so on. `marked` has the letters of those that are always taken.
 fn lettered(sizes: [Int], marked: Str = "") -> List<Unit> {
@@ -19,13 +19,13 @@ fn numbered(stratum: Str, count: Size, size: Int, always_taken: Bool = false) ->
 }
 
 fn picks(units: [Unit], stages: [Stage]) -> Text {
-  records = draw_with(units, stages, _ => 0).records
+  records = from_first_starts(units, stages).records
   records.map(record => "{record.path().join(" ")} {record.chance}").join(", ")
 }
 
 const firm_sizes = [10, 20, 5, 30, 40]
 
-fn marked_firms() -> Sample { draw_with(lettered(firm_sizes, "C"), [Stage(3)], _ => 0) }
+fn marked_firms() -> Sample { from_first_starts(lettered(firm_sizes, "C"), [Stage(3)]) }
 
 test "a marked unit is certain however small it is, and its step has its real size" {
   expect picks(lettered(firm_sizes, "C"), [Stage(3)]) == "A 1/5, C 1, D 3/5"
@@ -37,7 +37,7 @@ test "a mark can be read from JSON" {
   text = `[{"name":"A","size":10},{"name":"B","size":20,"always_taken":false},`
     + `{"name":"C","size":5,"always_taken":true},{"name":"D","size":30},{"name":"E","size":40}]`
   units = each(json.decode<List<Unit>>(text), json.decode_strict<List<Unit>>(text))
-  expect draw_with(units, [Stage(3)], _ => 0) == marked_firms()
+  expect from_first_starts(units, [Stage(3)]) == marked_firms()
   expect json.decode_strict<List<Unit>>(json.encode_deep(units)) == lettered(firm_sizes, "C")
 }
 
@@ -47,8 +47,7 @@ test "saving, estimating and adjusting treat a marked unit like any other certai
   sample = json.decode<Sample>(saved)
   expect sample == marked_firms()
 
-  var measurements = [4.0, 500.0, 18.0].reversed()
-  estimate = sample.estimate_total(_ => measurements.pop())
+  estimate = estimate_of(sample, [4.0, 500.0, 18.0])
   expect is_close(estimate.total, 550.0) and estimate.borrowed.is_empty()
   expect estimate.standard_error is some(error) and is_close(error * error, 60.0)
 

@@ -1,8 +1,7 @@
 // An error that rests on borrowed variance has to say where.
 
 import multistage { Estimate, Stage, Unit, draw }
-import random
-import ./helpers { TinySurvey, estimate_from, group, is_close }
+import ./helpers { TinySurvey, estimate_of, from_first_starts, group, is_close }
 
 fn borrowers(estimate: Estimate) -> List<Text> { estimate.borrowed.map(path => path.join("/")) }
 
@@ -12,15 +11,16 @@ fn firms() -> List<Unit> {
 }
 
 test "a borrowed error of 0 can be told from a census's" {
-  census = estimate_from([Unit { name: "only" }], [Stage(1)], [51_200.0])
-  lone = estimate_from(firms(), [Stage(6)], List.filled(5, 10_000.0) + [20.0])
+  census = estimate_of(from_first_starts([Unit { name: "only" }], [Stage(1)]), [51_200.0])
+  lone = estimate_of(from_first_starts(firms(), [Stage(6)]), List.filled(5, 10_000.0) + [20.0])
   expect lone.total == 51_200.0 and lone.standard_error == 0.0
   expect lone != census
   expect borrowers(lone) == ["f0"] and census.borrowed.is_empty()
 }
 
 test "two picks among the small firms borrow nothing" {
-  estimate = estimate_from(firms(), [Stage(7)], List.filled(5, 10_000.0) + [20.0, 30.0])
+  sample = from_first_starts(firms(), [Stage(7)])
+  estimate = estimate_of(sample, List.filled(5, 10_000.0) + [20.0, 30.0])
   expect estimate.total == 51_500.0 and estimate.standard_error?.to_fixed(2) == "294.96"
   expect estimate.borrowed.is_empty()
 }
@@ -28,31 +28,32 @@ test "two picks among the small firms borrow nothing" {
 fn regions() -> List<Unit> { [group("North", 1, 3), group("South", 1, 3)] }
 
 test "certain groups with one pick each are listed, and not their members" {
-  estimate = estimate_from(regions(), [Stage(2), Stage(1)], [10.0, 20.0])
+  estimate = estimate_of(from_first_starts(regions(), [Stage(2), Stage(1)]), [10.0, 20.0])
   expect estimate.total == 90.0 and estimate.standard_error == 30.0
   expect borrowers(estimate) == ["North", "South"]
 }
 
 test "nothing is listed if there's no error" {
-  estimate = estimate_from(regions(), [Stage(1), Stage(2)], [10.0, 20.0])
+  estimate = estimate_of(from_first_starts(regions(), [Stage(1), Stage(2)]), [10.0, 20.0])
   expect estimate == Estimate { total: 90.0, standard_error: none, borrowed: [] }
 }
 
 test "a lone pick inside a group is listed after it, and only if the group's own error counts" {
   pupils = [Unit { name: "Ann", size: 8 }, Unit { name: "Bo" }, Unit { name: "Cy" }]
   schools = ["Ash", "Elm"].map(name => Unit { name, parts: pupils })
-  expect estimate_from(schools, [Stage(1), Stage(2)], [1.0, 2.0]).borrowed.is_empty()
+  one_school = from_first_starts(schools, [Stage(1), Stage(2)])
+  expect estimate_of(one_school, [1.0, 2.0]).borrowed.is_empty()
 
   measurements = [1.0, 2.0, 3.0]
-  beside_oak = estimate_from(schools + [group("Oak", 8, 1)], [Stage(2), Stage(2)], measurements)
-  expect borrowers(beside_oak) == ["Ash", "Ash/Bo"]
+  beside_oak = from_first_starts(schools + [group("Oak", 8, 1)], [Stage(2), Stage(2)])
+  expect borrowers(estimate_of(beside_oak, measurements)) == ["Ash", "Ash/Bo"]
 
   districts = [
     Unit { name: "City", parts: schools },
     Unit { name: "Hill", parts: [group("Oak", 8, 1)] },
   ]
-  apart = estimate_from(districts, [Stage(2), Stage(1), Stage(2)], measurements)
-  expect borrowers(apart) == ["City"]
+  apart = from_first_starts(districts, [Stage(2), Stage(1), Stage(2)])
+  expect borrowers(estimate_of(apart, measurements)) == ["City"]
 }
 
 // Each stratum and each certain group is sampled apart from the others, so their variances add up

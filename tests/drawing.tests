@@ -2,7 +2,8 @@ import multistage { Fraction, Sample, Stage, Unit, draw, draw_with }
 import sim
 import tasks
 import ./helpers {
-  DeepList, MarkedSurvey, TinySurvey, deep_stages, deep_units, every_outcome, group, member_paths,
+  DeepList, MarkedSurvey, TinySurvey, deep_stages, deep_units, equal_units, every_draw,
+  from_first_starts, group, member_paths,
 }
 
 fn districts() -> List<Unit> {
@@ -31,7 +32,7 @@ test "three stages, worked by hand" {
 }
 
 test "with fewer stages than levels, the records are groups" {
-  sample = draw_with(districts(), [Stage(2), Stage(1)], _ => 0)
+  sample = from_first_starts(districts(), [Stage(2), Stage(1)])
   expect sample.records.map(record => "{record.name()} {record.chance}") == ["Ash 2/3", "Oak 1/3"]
 }
 
@@ -61,7 +62,7 @@ test "a start outside its range is a panic" {
   sim.allow_panics(1)
   start = each(-1, 3)
   expect tasks.isolated(
-    () => draw_with(group("", 1, 3).parts, [Stage(1)], _ => start)
+    () => draw_with(equal_units(3), [Stage(1)], _ => start)
   ) fails tasks.StopReport { .. }
 }
 
@@ -69,7 +70,7 @@ test "a chance stays exact when it outgrows an Int" {
   most = Int.max_value()
   pupils = [Unit { name: "Ann" }, Unit { name: "Bo", size: most - 1 }]
   schools = [Unit { name: "Ash", parts: pupils }, group("Elm", most - 1, 1)]
-  record = draw_with(schools, [Stage(1), Stage(1)], _ => 0).records[0]
+  record = from_first_starts(schools, [Stage(1), Stage(1)]).records[0]
   expect "{record.weight()}" == "85070591730234615847396907784232501249"
 }
 
@@ -87,16 +88,16 @@ fn Tally.add(edit self, fraction: Fraction) {
 
 // Whether every member turns up, never twice in a sample, and exactly as often as its record says.
 fn chances_are_real(units: [Unit], stages: [Stage]) -> Bool {
-  outcomes = every_outcome(units, stages)
+  draws = every_draw(units, stages)
   var real = Map<List<Text>, Tally>()
-  for outcome in outcomes {
-    paths = outcome.sample.records.map(record => record.path())
+  for possible in draws {
+    paths = possible.sample.records.map(record => record.path())
     if Set.of(paths).size < paths.size { return false }
-    for path in paths { real.get_or_insert(path, Tally {}).add(outcome.probability) }
+    for path in paths { real.get_or_insert(path, Tally {}).add(possible.probability) }
   }
 
   Set.of(real.keys()) == Set.of(member_paths(units, stages.size))
-    and outcomes.all(outcome => outcome.sample.records.all(record => {
+    and draws.all(possible => possible.sample.records.all(record => {
       tally = real.get(record.path()) else return false
       record.chance == Fraction(tally.numerator, tally.denominator)
     }))
@@ -124,9 +125,9 @@ test "over every possible draw of four stages with minimums, the chances are rea
 
 test "in every possible draw, a stage's minimum applies to its own lists and to no others" {
   lists = List.filled_by(3, _ => DeepList { leading: 4, minimum: each(1, 2) })
-  for outcome in every_outcome(deep_units(lists), deep_stages(lists)) {
+  for possible in every_draw(deep_units(lists), deep_stages(lists)) {
     for depth, list in lists {
-      small = outcome.sample.records.filter(record => record.steps[depth].stratum == "small")
+      small = possible.sample.records.filter(record => record.steps[depth].stratum == "small")
       expect small.size == list.minimum
     }
   }

@@ -1,13 +1,13 @@
 // A saved sample has to read back exactly as it was drawn, or be refused.
 
 import json
-import multistage { Sample, Stage, Unit, draw, draw_with }
-import ./helpers { TinySurvey, group, two_of_four }
+import multistage { Sample, Stage, Unit, draw }
+import ./helpers { TinySurvey, equal_sample, from_first_starts, group }
 
 test "a sample reads back as it is, or indented afresh" {
-  saved = json.encode(two_of_four())
+  saved = json.encode(equal_sample(2, 4))
   sample = json.decode<Sample>(each(saved, json.pretty(saved)))
-  expect sample == two_of_four() and sample.estimate_total(_ => 10.0).total == 40.0
+  expect sample == equal_sample(2, 4) and sample.estimate_total(_ => 10.0).total == 40.0
 }
 
 // The records are the outermost list, whatever else is saved around them.
@@ -30,7 +30,7 @@ fn read_after(sample: Sample, change: fn(edit List<Text>)) -> Sample? {
 }
 
 test "a sample is refused if a record was deleted or moved, or a chance or a name was changed" {
-  sample = two_of_four()
+  sample = equal_sample(2, 4)
   expect read_after(sample, _ => {}) == sample
   expect read_after(sample, records => records.truncate(1)) is none
   expect read_after(sample, records => records.swap(0, 1)) is none
@@ -76,7 +76,7 @@ test "any name, stratum, size or chance that's changed is noticed" (survey: Tiny
 
 test "a sample with any one byte lost or changed reads back as it was drawn, or is refused" {
   schools = [group("Ash", 12, 3, "town"), group("Elm", 30, 1, "town"), group("Oak", 5, 1, "town")]
-  sample = draw_with(schools, [Stage(2), Stage(2)], _ => 0)
+  sample = from_first_starts(schools, [Stage(2), Stage(2)])
   saved = json.encode(sample)
   for i in 0..saved.size {
     for typo in ["", " ", "1", "7", "x"] {
@@ -97,13 +97,13 @@ test "text that's moved from one field to the next is noticed" {
 
 // A tool that filters the records is likely to write out just their list.
 test "a shortened list of records doesn't open by itself" {
-  records = records_in(json.encode(two_of_four()))
+  records = records_in(json.encode(equal_sample(2, 4)))
   expect json.try_decode<Sample>("[{records[0]}]") is none
 }
 
 test "spacing, escapes and the order of keys are no edit" (name: Text, stratum: Text) {
   units = [Unit { name: "Zoë {name}", stratum }, Unit { name: "other", stratum }]
-  sample = draw_with(units, [Stage(1)], _ => 0)
+  sample = from_first_starts(units, [Stage(1)])
   sorted = json.sort_keys(json.encode(sample)) else panic("a saved sample is JSON")
   respelled = json.pretty(sorted).replace("Zoë", `\u005Ao\u00eb`).replace(`"1/2"`, `"1\/2"`)
   expect json.decode_strict<Sample>(respelled) == sample

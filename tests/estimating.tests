@@ -1,14 +1,14 @@
-import multistage { EstimateError, Sample, Stage, Unit, draw, draw_with }
+import multistage { EstimateError, Sample, Stage, Unit, draw }
 import random
 import ./helpers {
-  DeepList, MarkedSurvey, TinySurvey, deep_stages, deep_units, every_outcome, group, is_close,
-  lone_member, member_paths,
+  DeepList, MarkedSurvey, TinySurvey, deep_stages, deep_units, equal_units, every_draw,
+  from_first_starts, group, is_close, lone_member, member_paths,
 }
 
 // Pupils 0 and 2 of Ash have a weight of 8, and pupils 0 and 3 of Oak have one of 4.
 fn two_schools() -> Sample {
   schools = [group("Ash", 1, 4), group("Elm", 1, 5), group("Oak", 3, 6), group("Yew", 3, 7)]
-  draw_with(schools, [Stage(2), Stage(2)], _ => 0)
+  from_first_starts(schools, [Stage(2), Stage(2)])
 }
 
 test "a total is the sum of the weighted measurements, which may come in any order" {
@@ -41,7 +41,7 @@ test "a missing or broken measurement is refused" {
 }
 
 test "a total that's too large is refused even if it has no standard error" {
-  sample = draw(group("", 1, 2).parts, [Stage(1)], 0)
+  sample = draw(equal_units(2), [Stage(1)], 0)
   expect sample.estimate_total(_ => each(F64.max_value(), -F64.max_value())) fails :too_large
 }
 
@@ -53,10 +53,9 @@ test "a weight that's too large for a float is refused" {
     units = [Unit { name: "small", parts: units }, large]
   }
 
-  sample = draw_with(
+  sample = from_first_starts(
     [Unit { name: "a", parts: units }, Unit { name: "b", parts: lone_member(17) }],
     [Stage(2)] + List.filled(17, Stage(1)),
-    _ => 0,
   )
   measurement = each(0.0, 1.0)
   expect sample.estimate_total(_ => measurement) fails :too_large
@@ -75,7 +74,7 @@ test "each record is measured once, in order" {
 
 test "large measurements that cancel don't swallow a small one" {
   values = [1e100, 1.0, -1e100]
-  census = draw(group("", 1, 3).parts, [Stage(3)], 0)
+  census = draw(equal_units(3), [Stage(3)], 0)
   expect census.estimate_total(record => values[try record.name().to_int()]).total == 1.0
 }
 
@@ -84,9 +83,9 @@ fn is_unbiased(units: [Unit], stages: [Stage], seed: Int) -> Bool {
   var rng = random.new(seed)
   values = Map.of(member_paths(units, stages.size), path => (path, F64(rng.between(-50, 100))))
   var mean = 0.0
-  for outcome in every_outcome(units, stages) {
-    estimate = outcome.sample.estimate_total(record => values.get(record.path()))
-    mean += estimate.total * outcome.probability.to_float()
+  for possible in every_draw(units, stages) {
+    estimate = possible.sample.estimate_total(record => values.get(record.path()))
+    mean += estimate.total * possible.probability.to_float()
   }
 
   is_close(mean, values.values().sum())

@@ -1,22 +1,15 @@
 // Small samples, drawn from starts of 0, and a short way to say what became of their records.
 
-import multistage { Adjustment, Basis, Estimate, Outcome, Response, Sample, Stage, Unit, draw_with }
-import ./helpers { group }
-
-pub fn equal_units(picks: Int, units: Size) -> Sample {
-  draw_with(group("", 1, units).parts, [Stage(picks)], _ => 0)
-}
+import multistage { Adjustment, Basis, Estimate, Outcome, Response, Sample, Stage, Unit }
+import ./helpers { five_groups, from_first_starts }
 
 // Two pupils from each of schools A, B and D.
-pub fn three_schools() -> Sample {
-  sizes = [("A", 9), ("B", 5), ("C", 4), ("D", 6), ("E", 6)]
-  draw_with(sizes.map(((name, size)) => group(name, size, 4)), [Stage(3), Stage(2)], _ => 0)
-}
+pub fn three_schools() -> Sample { from_first_starts(five_groups(4), [Stage(3), Stage(2)]) }
 
 // G, A and C, with weights of 1, 3 and 3/2.
 pub fn three_firms() -> Sample {
   sizes = [("G", 100), ("A", 10), ("B", 20), ("C", 20), ("D", 10)]
-  draw_with(sizes.map(((name, size)) => Unit { name, size }), [Stage(3)], _ => 0)
+  from_first_starts(sizes.map(((name, size)) => Unit { name, size }), [Stage(3)])
 }
 
 table outcome_of(word: Str) -> Outcome {

@@ -3,9 +3,17 @@ import random
 
 pub fn is_close(a: F64, b: F64) -> Bool { (a - b).abs() <= 1e-9 * max(1.0, b.abs()) }
 
-// A group of members of size 1, who are named 0, 1 and so on.
+// Units of size 1, which are named 0, 1 and so on.
+pub fn equal_units(count: Size) -> List<Unit> { List.filled_by(count, i => Unit { name: "{i}" }) }
+
 pub fn group(name: Str, size: Int, members: Size, stratum: Str = "") -> Unit {
-  Unit { name, size, stratum, parts: List.filled_by(members, i => Unit { name: "{i}" }) }
+  Unit { name, size, stratum, parts: equal_units(members) }
+}
+
+// From starts of 0, three picks are A, B and D, with chances of 9/10, 1/2 and 3/5.
+pub fn five_groups(members: Size) -> List<Unit> {
+  sizes = [("A", 9), ("B", 5), ("C", 4), ("D", 6), ("E", 6)]
+  sizes.map(((name, size)) => group(name, size, members))
 }
 
 // The schools in README.md's first example.
@@ -25,23 +33,30 @@ fn school(name: Str, stratum: Str, pupils: Size) -> Unit {
   Unit { name, stratum, size: pupils, parts }
 }
 
-// Members 0 and 2, each with a chance of 1/2.
-pub fn two_of_four() -> Sample {
-  multistage.draw_with(group("", 1, 4).parts, [Stage(2)], _ => 0)
+// Draws from starts of 0, so that the picks can be worked out by hand.
+pub fn from_first_starts(units: [Unit], stages: [Stage]) -> Sample {
+  multistage.draw_with(units, stages, _ => 0)
 }
 
-// Draws from starts of 0. The measurements are in the order of the records.
-pub fn estimate_from(units: [Unit], stages: [Stage], measurements: [F64]) -> Estimate {
-  var left = measurements.reversed()
-  multistage.draw_with(units, stages, _ => 0).estimate_total(_ => left.pop())
+// Two of four are members 0 and 2, each with a chance of 1/2.
+pub fn equal_sample(picks: Int, units: Size) -> Sample {
+  from_first_starts(equal_units(units), [Stage(picks)])
+}
+
+// The measurements are in the order of the records.
+pub fn estimate_of(sample: Sample, measurements: [F64]) -> Estimate {
+  by_path = Map.of_pairs(
+    List.filled_by(measurements.size, i => (sample.records[i].path(), measurements[i]))
+  )
+  sample.estimate_total(record => by_path.get(record.path()))
 }
 
 // One way in which a draw can go, and how likely that is.
-pub data Outcome { sample: Sample, probability: Fraction }
+pub data PossibleDraw { sample: Sample, probability: Fraction }
 
 // Draws from every possible series of random starts, turning them over as an odometer does.
-pub fn every_outcome(units: [Unit], stages: [Stage]) -> List<Outcome> {
-  var outcomes = List<Outcome>(), starts = List<Int>()
+pub fn every_draw(units: [Unit], stages: [Stage]) -> List<PossibleDraw> {
+  var draws = List<PossibleDraw>(), starts = List<Int>()
   loop {
     var ranges = List<Int>(), probability = Fraction(1, 1)
     sample = multistage.draw_with(units, stages, n => {
@@ -51,9 +66,9 @@ pub fn every_outcome(units: [Unit], stages: [Stage]) -> List<Outcome> {
       starts[ranges.size - 1]
     })
 
-    outcomes.push(Outcome { sample, probability })
+    draws.push(PossibleDraw { sample, probability })
     while starts.last() is some(start) and start + 1 == ranges[starts.size - 1] { _ = starts.pop() }
-    if starts.is_empty() { return outcomes }
+    if starts.is_empty() { return draws }
     starts[starts.size - 1] += 1
   }
 }

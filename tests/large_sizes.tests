@@ -3,7 +3,7 @@
 import multistage { Stage, Unit, draw, draw_with }
 import random
 import xxh
-import ./helpers { is_close }
+import ./helpers { from_first_starts, is_close }
 
 // Four units with 1, 2, 3 and 4 times this size, each of which has the same parts.
 fn one_to_four(size: Int, parts: [Unit] = []) -> List<Unit> {
@@ -75,13 +75,13 @@ test "strata share a sample by their exact sizes, even if one is larger by only 
 test "a huge weight counts in full" {
   size = each(magnitudes)
   units = [Unit { name: "small" }, Unit { name: "large", size }]
-  sample = draw_with(units, [Stage(1)], _ => 0)
+  sample = from_first_starts(units, [Stage(1)])
   expect sample.estimate_total(_ => 2.0).total == 2.0 * F64(size + 1)
 }
 
 test "a unit is certain even if its size times the sample size would overflow" {
   units = [Unit { name: "giant", size: Int.max_value() - 10 }] + one_to_four(1)
-  records = draw_with(units, [Stage(3)], _ => 0).records
+  records = from_first_starts(units, [Stage(3)]).records
   expect records.map(record => "{record.name()} {record.chance}") == ["giant 1", "1 1/5", "3 3/5"]
 }
 

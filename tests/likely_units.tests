@@ -1,16 +1,9 @@
 // The likelier a unit was, the less say it has in its stratum's variance.
 
 import json
-import multistage { Estimate, Sample, Stage, Unit, draw_with }
+import multistage { Estimate, Sample, Stage }
 import random
-import ./helpers { estimate_from, group, is_close }
-
-// From starts of 0, three picks are A, B and D, with chances of 9/10, 1/2 and 3/5.
-fn five_groups(members: Size) -> List<Unit> {
-  [("A", 9), ("B", 5), ("C", 4), ("D", 6), ("E", 6)].map(
-    ((name, size)) => group(name, size, members)
-  )
-}
+import ./helpers { estimate_of, five_groups, from_first_starts, group, is_close }
 
 fn summary(estimate: Estimate) -> Text {
   error = estimate.standard_error else panic("there are several picks")
@@ -18,18 +11,19 @@ fn summary(estimate: Estimate) -> Text {
 }
 
 test "unequal chances have Deville's variance" {
-  estimate = estimate_from(five_groups(0), [Stage(3)], [90.0, 10.0, 24.0])
+  estimate = estimate_of(from_first_starts(five_groups(0), [Stage(3)]), [90.0, 10.0, 24.0])
   expect summary(estimate) == "160.00 ± 30.63, 0 borrowed"
   expect estimate.standard_error is some(error) and is_close(error * error, 544.0 / 0.58)
 }
 
 test "the later stages add to it" {
-  estimate = estimate_from(five_groups(4), [Stage(3), Stage(2)], [20.0, 25.0, 2.0, 3.0, 5.0, 7.0])
+  sample = from_first_starts(five_groups(4), [Stage(3), Stage(2)])
+  estimate = estimate_of(sample, [20.0, 25.0, 2.0, 3.0, 5.0, 7.0])
   expect summary(estimate) == "160.00 ± 31.79, 0 borrowed"
 }
 
 test "groups whose own samples give no error have Brewer's" {
-  estimate = estimate_from(five_groups(2), [Stage(3), Stage(1)], [45.0, 5.0, 12.0])
+  estimate = estimate_of(from_first_starts(five_groups(2), [Stage(3), Stage(1)]), [45.0, 5.0, 12.0])
   expect summary(estimate) == "160.00 ± 72.11, 0 borrowed"
 }
 
@@ -37,13 +31,13 @@ test "groups whose own samples give no error have Brewer's" {
 test "one such group is enough for the whole stratum to have Brewer's" {
   var groups = five_groups(1)
   groups[1] = group("B", 5, 2)
-  estimate = estimate_from(groups, [Stage(3), Stage(1)], [90.0, 5.0, 24.0])
+  estimate = estimate_of(from_first_starts(groups, [Stage(3), Stage(1)]), [90.0, 5.0, 24.0])
   expect estimate.standard_error is some(error) and is_close(error * error, 2100.0)
 }
 
 test "chances that round to 1 give a tiny error" {
   units = [group("A", 10.pow(18), 0), group("B", 10.pow(18), 0), group("C", 1, 0)]
-  estimate = estimate_from(units, [Stage(2)], [10.0, 20.0])
+  estimate = estimate_of(from_first_starts(units, [Stage(2)]), [10.0, 20.0])
   expect estimate.total == 30.0
   expect estimate.standard_error is some(error) and 0.0 < error < 0.000_001
 }
@@ -72,7 +66,7 @@ test "the variance keeps its digits however near to 1 any of the chances are" {
     sizes = gaps.map(gap => whole - gap) + [gaps.sum()]
     units = List.filled_by(sizes.size, i => group("{i}", sizes[i], 0))
     var totals = List<F64>()
-    estimate = draw_with(units, [Stage(gaps.size)], _ => 0).estimate_total(record => {
+    estimate = from_first_starts(units, [Stage(gaps.size)]).estimate_total(record => {
       measurement = 1e6 + rng.normal()
       totals.push(measurement * record.weight().to_float())
       measurement
@@ -89,7 +83,7 @@ test "equal totals have no error, even if only one chance is far from 1" {
     group("B", 10.pow(18) / 2, 0),
     group("C", 10.pow(18) / 2 + 1, 0),
   ]
-  expect estimate_from(units, [Stage(2)], [2e15, 1e15]).standard_error == 0.0
+  expect estimate_of(from_first_starts(units, [Stage(2)]), [2e15, 1e15]).standard_error == 0.0
 }
 
 // No draw has such a chance, but a file in the earlier form can.

@@ -1,9 +1,9 @@
 // README.md's ways to avoid lone picks, and to find them before the fieldwork.
 
 import math
-import multistage { Sample, Stage, Unit, draw, draw_with }
+import multistage { Sample, Stage, Unit, draw }
 import random
-import ./helpers { random_sample }
+import ./helpers { from_first_starts, random_sample }
 
 // Sixty small firms, two marked ones and two large ones. A name ends with its measurement.
 fn firms() -> List<Unit> {
@@ -108,7 +108,7 @@ test "nothing is borrowed if the lists of every stage are set up as advised" (se
 test "the check before the fieldwork finds the large firm that shares the marked firms' stratum" {
   var units = firms()
   for edit unit in units[60..] { unit.stratum = "big" }
-  sample = draw_with(units, [Stage(10, 2)], _ => 0)
+  sample = from_first_starts(units, [Stage(10, 2)])
   expect sample.estimate_total(_ => 0.0).borrowed == [["L1=200"]]
 }
 

@@ -2,7 +2,8 @@
 
 import bytes { Bytes }
 import json { Json }
-import multistage { Fraction, Response, Stage, Unit, draw_with }
+import multistage { Fraction, Response, Stage, Unit }
+import ./helpers { from_first_starts }
 
 data Kept is Json, Bytes { fraction: Fraction }
 
@@ -15,7 +16,7 @@ fn reads_back(fraction: Fraction) -> Bool {
 test "the factor and an adjusted weight of 10,000 records read back" {
   firms = List.filled_by(50_000, i => Unit { name: "{i}", size: i + 1 })
   var asked = 0
-  adjustment = draw_with(firms, [Stage(10_000)], _ => 0).adjust(_ => {
+  adjustment = from_first_starts(firms, [Stage(10_000)]).adjust(_ => {
     asked += 1
     Response { outcome: if asked % 4 == 0 { :missing } else { :answered } }
   })

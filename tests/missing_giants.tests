@@ -1,7 +1,8 @@
 // By size, a missing record is listed as borrowed unless two who answered are comparable with it.
 
-import multistage { Estimate, Sample, Stage, Unit, draw_with }
+import multistage { Estimate, Sample, Stage, Unit }
 import ./fieldwork { estimated }
+import ./helpers { from_first_starts }
 
 fn summary(estimate: Estimate) -> Text {
   error = estimate.standard_error?.to_fixed(2) else "none"
@@ -12,7 +13,7 @@ fn summary(estimate: Estimate) -> Text {
 test "a missing giant with only one like it is listed by size, and not by count" {
   small = List.filled_by(60, i => Unit { name: "{i}", size: 10 })
   giants = ["G1", "G2"].map(name => Unit { name, size: 5000 })
-  sample = draw_with(small + giants, [Stage(22)], _ => 0)
+  sample = from_first_starts(small + giants, [Stage(22)])
   results = "{"20 ".repeat(20)} 10000 missing"
   expect summary(estimated(sample, results, basis: :by_size)) == "21200.00 ± 0.00 [G2]"
   expect summary(estimated(sample, results)) == "11383.61 ± 1309.19 []"
@@ -21,7 +22,7 @@ test "a missing giant with only one like it is listed by size, and not by count"
 // Takes all of A, B, C and D.
 fn census(sizes: [Int]) -> Sample {
   units = List.filled_by(4, i => Unit { name: "ABCD"[i..=i], size: sizes[i] })
-  draw_with(units, [Stage(4)], _ => 0)
+  from_first_starts(units, [Stage(4)])
 }
 
 test "it takes two answers, and exactly half is enough" {
@@ -47,7 +48,7 @@ test "weight times size is compared exactly, with the weights that were drawn" (
   members = List.filled_by(3, i => Unit { name: "{i}", size: sizes[i] })
   groups = List.filled_by(3, i => Unit { name: "{i}", size: 3, parts: members })
   sample =
-    draw_with(groups + [Unit { name: "other", parts: members }], [Stage(2), Stage(3)], _ => 0)
+    from_first_starts(groups + [Unit { name: "other", parts: members }], [Stage(2), Stage(3)])
   borrowed = estimated(sample, "missing 1 2 out out out", basis: :by_size).borrowed
   expect borrowed.has(["0", "0"]) == (first < 0 or second < 0) and borrowed.size <= 1
 }
@@ -58,13 +59,13 @@ fn region(name: Str, sizes: [Int]) -> Unit {
 
 test "a missing giant is listed in its place among the other borrowers" {
   regions = [region("North", [10, 10, 10]), region("South", [1, 1, 1]), region("West", [1, 1, 1])]
-  sample = draw_with(regions, [Stage(3), Stage(1)], _ => 0)
+  sample = from_first_starts(regions, [Stage(3), Stage(1)])
   expect summary(estimated(sample, "missing 10 20", basis: :by_size))
     == "540.00 ± 444.21 [North, North/1, South, West]"
 }
 
 test "a missing giant isn't listed if there's no error" {
   regions = ["North", "South"].map(name => region(name, [10, 1, 1]))
-  sample = draw_with(regions, [Stage(1), Stage(3)], _ => 0)
+  sample = from_first_starts(regions, [Stage(1), Stage(3)])
   expect summary(estimated(sample, "missing 10 20", basis: :by_size)) == "360.00 ± none []"
 }

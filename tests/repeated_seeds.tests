@@ -1,7 +1,7 @@
 // The chances have to be real even if another draw with the same seed chose the units.
 
 import multistage { Sample, Stage, Unit, draw }
-import ./helpers { group, lone_member, six_schools }
+import ./helpers { equal_units, lone_member, six_schools }
 
 fn pick_one(names: [Text], size: Int, seed: Int) -> Text {
   draw(names.map(name => Unit { name, size }), [Stage(1)], seed).records[0].name()
@@ -31,7 +31,7 @@ test "it can even if the schools and the pupils differ only in size" {
 }
 
 test "one seed can pick ten units, and later one of those ten" {
-  units = group("", 1, 100).parts
+  units = equal_units(100)
   var times_picked = Map<Text, Int>()
   for seed in 0..10_000 {
     ten = draw(units, [Stage(10)], seed).records.map(record => copy record.name())

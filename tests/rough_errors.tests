@@ -3,7 +3,7 @@
 import math
 import multistage { Fraction, Stage, Unit, draw_with }
 import random
-import ./helpers { Outcome, every_outcome, is_close }
+import ./helpers { PossibleDraw, every_draw, is_close }
 
 // A member's name ends with its measurement.
 fn members(measurements: [Int], size: Int = 1, stratum: Str = "") -> List<Unit> {
@@ -16,14 +16,14 @@ fn members(measurements: [Int], size: Int = 1, stratum: Str = "") -> List<Unit> 
 
 data Errors { reported: F64, real: F64 }
 
-fn errors_of(units: [Unit], stages: [Stage]) -> Errors { errors_over(every_outcome(units, stages)) }
+fn errors_of(units: [Unit], stages: [Stage]) -> Errors { errors_over(every_draw(units, stages)) }
 
 // Each of these standard errors is the root of a mean square over the draws.
-fn errors_over(outcomes: [Outcome]) -> Errors {
+fn errors_over(draws: [PossibleDraw]) -> Errors {
   var reported = 0.0, mean = 0.0, totals = List<(F64, F64)>()
-  for outcome in outcomes {
-    estimate = outcome.sample.estimate_total(record => record.name().cut('=').1?.to_float())
-    probability = outcome.probability.to_float()
+  for possible in draws {
+    estimate = possible.sample.estimate_total(record => record.name().cut('=').1?.to_float())
+    probability = possible.probability.to_float()
     reported += probability * (estimate.standard_error else panic("there are two picks")).powi(2)
     mean += probability * estimate.total
     totals.push((probability, estimate.total))
@@ -118,7 +118,7 @@ fn ratio_when_shuffled(units: [Unit], stages: [Stage]) -> F64 {
   errors = errors_over(List.filled_by(draws, _ => {
     rng.shuffle(edit shuffled)
     sample = draw_with(shuffled, stages, n => rng.below(n))
-    Outcome { sample, probability: Fraction(1, draws) }
+    PossibleDraw { sample, probability: Fraction(1, draws) }
   }))
 
   errors.reported / errors.real

@@ -1,14 +1,13 @@
 import bytes { Bytes }
 import codec
 import json { Json }
-import multistage { Sample, Stage, Unit, draw, draw_with }
-import ./helpers { TinySurvey, group, two_of_four }
+import multistage { Sample, Stage, Unit, draw }
+import ./helpers { TinySurvey, equal_sample, from_first_starts, group }
 
 test "a sample is saved as each record's steps, with a checksum" {
-  sample = draw_with(
+  sample = from_first_starts(
     [group("Ash", 1, 3, "town"), group("Elm", 3, 1, "town")],
     [Stage(1), Stage(1)],
-    _ => 0,
   )
   ash = `{"name":"Ash","stratum":"town","size":1,"chance":"1/4"}`
   pupil = `{"name":"0","stratum":"","size":1,"chance":"1/3"}`
@@ -19,7 +18,7 @@ test "a sample is saved as each record's steps, with a checksum" {
 test "a sample that an earlier version saved still opens" {
   saved = `[[{"name":"0","stratum":"","size":1,"chance":"1/2"}],`
     + `[{"name":"2","stratum":"","size":1,"chance":"1/2"}]]`
-  expect json.decode<Sample>(saved) == two_of_four()
+  expect json.decode<Sample>(saved) == equal_sample(2, 4)
 }
 
 test "any sample opens from the earlier form" (survey: TinySurvey, seed: Int) {
@@ -39,7 +38,7 @@ fn refusal_of(study: Str) -> Text? {
 }
 
 test "a sample inside a caller's own JSON is checked too, and the refusal says why" {
-  study = Study { sample: two_of_four() }
+  study = Study { sample: equal_sample(2, 4) }
   expect json.decode<Study>(json.encode(study)) == study
   edited = json.encode(study).replace("1/2", "1/20")
   expect refusal_of(edited) == `"sample": was changed after it was saved`
@@ -48,7 +47,7 @@ test "a sample inside a caller's own JSON is checked too, and the refusal says w
 test "a sample that an earlier version saved inside a caller's bytes still opens" {
   hex = "81441462a104df305334fcfaeafd413043312f320140a104df305334fcfaeafd413243312f320140"
   saved = codec.from_hex(hex) else panic("that's hex")
-  expect bytes.try_decode<Study>(saved) == Study { sample: two_of_four() }
+  expect bytes.try_decode<Study>(saved) == Study { sample: equal_sample(2, 4) }
 }
 
 test "a sample reads back as it was" (survey: TinySurvey, seed: Int) {

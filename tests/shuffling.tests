@@ -2,11 +2,11 @@
 
 import multistage { Sample, Stage, Unit, draw, draw_with }
 import random
-import ./helpers { group }
+import ./helpers { equal_units }
 
 // Whether each of this many units was picked about as often as the others.
 fn are_picked_evenly(samples: [Sample], count: Size) -> Bool {
-  group("", 1, count).parts.all(unit => {
+  equal_units(count).all(unit => {
     picked = samples.count(sample => sample.records[0].name() == unit.name)
     (F64(picked) / F64(samples.size) - 1.0 / F64(count)).abs() < 0.03
   })
@@ -14,7 +14,7 @@ fn are_picked_evenly(samples: [Sample], count: Size) -> Bool {
 
 test "chances are real if the draw goes on with the generator that shuffled" {
   samples = List.filled_by(3000, seed => {
-    var rng = random.new(seed), units = group("", 1, 3).parts
+    var rng = random.new(seed), units = equal_units(3)
     rng.shuffle(edit units)
     draw_with(units, [Stage(1)], n => rng.below(n))
   })
@@ -25,7 +25,7 @@ test "chances are real if the draw goes on with the generator that shuffled" {
 test "chances are real if the draw is given the seed that shuffled" {
   count = each(2, 3)
   samples = List.filled_by(3000, seed => {
-    var rng = random.new(seed), units = group("", 1, count).parts
+    var rng = random.new(seed), units = equal_units(count)
     rng.shuffle(edit units)
     draw(units, [Stage(1)], seed)
   })

@@ -1,22 +1,17 @@
 import math
-import multistage { Sample, Stage, Unit, draw, draw_with }
+import multistage { Sample, Stage, Unit, draw }
 import random
-import ./helpers { TinySurvey, group, is_close }
+import ./helpers { TinySurvey, equal_sample, estimate_of, from_first_starts, group, is_close }
 
 // The measurements are in the order of the records.
 fn has_variance(sample: Sample, measurements: [F64], expected: F64) -> Bool {
-  by_path = Map.of_pairs(
-    List.filled_by(measurements.size, i => (sample.records[i].path(), measurements[i]))
-  )
-  estimate = sample.estimate_total(record => by_path.get(record.path()))
+  estimate = estimate_of(sample, measurements)
   estimate.standard_error is some(error) and is_close(error * error, expected)
 }
 
-fn from_first_starts(units: [Unit], stages: [Stage]) -> Sample { draw_with(units, stages, _ => 0) }
-
 // The textbook's formula is N² (1 - n/N) s² / n.
 test "one stage with equal chances has the textbook's variance" {
-  sample = from_first_starts(group("", 1, 10).parts, [Stage(4)])
+  sample = equal_sample(4, 10)
   expect has_variance(sample, [1.0, 3.0, 5.0, 11.0], 100.0 * 0.6 * (56.0 / 3.0) / 4.0)
 }
 
@@ -169,7 +164,7 @@ test "a sample from one group of several has a total, but no standard error" {
 }
 
 test "a variance that's too large for a float is refused" {
-  sample = from_first_starts(group("", 1, 4).parts, [Stage(2)])
+  sample = equal_sample(2, 4)
   expect sample.estimate_total(record => if record.name() == "0" {
     1e200
   } else {
@@ -179,7 +174,7 @@ test "a variance that's too large for a float is refused" {
 
 // With measurements of 1 and 3, the variance would be 8.
 test "measurements that are too small to square still have an error" {
-  sample = from_first_starts(group("", 1, 4).parts, [Stage(2)])
+  sample = equal_sample(2, 4)
   estimate = sample.estimate_total(record => if record.name() == "0" { 1e-170 } else { 3e-170 })
   expect estimate.standard_error is some(error) and is_close(error * 1e170, 8.0.sqrt())
 }
