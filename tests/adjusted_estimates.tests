@@ -1,23 +1,16 @@
 import json
 import multistage { Basis, Estimate, Sample, Stage, Unit }
 import ./fieldwork { adjusted, estimated, three_firms, three_schools }
-import ./helpers { equal_sample, estimate_of, from_first_starts, group, is_close, lone_member }
-
-fn summary(estimate: Estimate) -> Text {
-  "{estimate.total.to_fixed(2)} ± {estimate.standard_error?.to_fixed(2) else "none"}"
-}
-
-fn error_of(estimate: Estimate) -> F64 { estimate.standard_error else panic("it has an error") }
-
-fn has_variance(estimate: Estimate, variance: F64) -> Bool {
-  is_close(error_of(estimate).powi(2), variance)
+import ./helpers {
+  equal_sample, error_of, estimate_of, from_first_starts, group, has_variance, is_close,
+  lone_member, summary,
 }
 
 test "the variance has a part for the drawing and a part for the missing" {
   drawn = equal_sample(5, 20)
   sample = each(drawn, json.decode<Sample>(json.encode(drawn)))
   estimate = estimated(sample, "10 missing 20 out missing")
-  expect estimate.total == 240.0 and summary(estimate) == "240.00 ± 80.62"
+  expect estimate.total == 240.0 and summary(estimate) == "240.00 ± 80.62 []"
   expect has_variance(estimate, 5700.0 + 800.0)
 }
 
@@ -53,28 +46,28 @@ test "a sample that's all out of scope has a total and an error of 0" {
 
 test "a census with gaps has the error of a sample of those who answered" {
   estimate = estimated(equal_sample(4, 4), "10 20 missing missing")
-  expect summary(estimate) == "60.00 ± 14.14" and estimate.borrowed.is_empty()
+  expect summary(estimate) == "60.00 ± 14.14 []"
   expect has_variance(estimate, 200.0)
   expect has_variance(estimated(equal_sample(2, 4), "10 20"), 200.0)
 }
 
 test "a school where nobody answered still counts as a pick" {
   refused = estimated(three_schools(), "20 25 missing missing 5 7", "girls boys")
-  expect summary(refused) == "240.80 ± 77.64"
+  expect summary(refused) == "240.80 ± 77.64 []"
   closed = estimated(three_schools(), "20 25 out out 5 out", "A A B B D D")
-  expect summary(closed) == "116.67 ± 39.69"
+  expect summary(closed) == "116.67 ± 39.69 []"
 }
 
 test "if all the pupils answered, the estimate is exactly the unadjusted one" {
   estimate = estimated(three_schools(), "20 25 2 3 5 7", "girls boys")
   expect estimate == estimate_of(three_schools(), [20.0, 25.0, 2.0, 3.0, 5.0, 7.0])
-  expect summary(estimate) == "160.00 ± 31.79"
+  expect summary(estimate) == "160.00 ± 31.79 []"
 }
 
 test "a missing giant is estimated by count or by size" {
-  expect summary(estimated(three_firms(), "missing 30 40")) == "183.33 ± 19.52"
+  expect summary(estimated(three_firms(), "missing 30 40")) == "183.33 ± 19.52 []"
   by_size = estimated(three_firms(), "missing 30 40", basis: :by_size)
-  expect summary(by_size) == "400.00 ± 72.11" and has_variance(by_size, 3200.0 + 2000.0)
+  expect summary(by_size) == "400.00 ± 72.11 [G]" and has_variance(by_size, 3200.0 + 2000.0)
 }
 
 fn regions(picks: Int, members: Int) -> Sample {
@@ -84,8 +77,7 @@ fn regions(picks: Int, members: Int) -> Sample {
 
 test "a unit that borrowed its variance is listed, even if it didn't answer" {
   estimate = estimated(regions(3, 1), "10 20 missing")
-  expect summary(estimate) == "135.00 ± 41.76"
-  expect estimate.borrowed == [["North"], ["South"], ["West"]]
+  expect summary(estimate) == "135.00 ± 41.76 [North, South, West]"
 }
 
 test "if the drawing gives no error, there's none" {

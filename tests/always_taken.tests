@@ -3,7 +3,7 @@
 import json
 import multistage { Sample, Stage, Unit, draw }
 import ./fieldwork { adjusted, estimated }
-import ./helpers { estimate_of, from_first_starts, is_close }
+import ./helpers { estimate_of, from_first_starts, has_variance, is_close }
 
 // Units that are named A, B, C and so on. `marked` has the letters of those that are always taken.
 fn lettered(sizes: [Int], marked: Str = "") -> List<Unit> {
@@ -49,7 +49,7 @@ test "saving, estimating and adjusting treat a marked unit like any other certai
 
   estimate = estimate_of(sample, [4.0, 500.0, 18.0])
   expect is_close(estimate.total, 550.0) and estimate.borrowed.is_empty()
-  expect estimate.standard_error is some(error) and is_close(error * error, 60.0)
+  expect has_variance(estimate, 60.0)
 
   expect "{adjusted(sample, "4 missing 18", basis: :by_size).classes[0].factor}" == "21/20"
   expect is_close(estimated(sample, "4 missing 18", basis: :by_size).total, 52.5)

@@ -23,14 +23,16 @@ test "an earlier draw of the six schools can be repeated from its seed" {
 }
 
 // Uneven sizes and mixed strata make some units certain, some strata full and some designs fail.
-fn random_units(levels: Int, edit rng: random.Rng) -> List<Unit> {
+// The hashes below depend on these very lists, so this must keep giving them. That's why it doesn't
+// use the helpers' `random_units`, which is free to change.
+fn pinned_units(levels: Int, edit rng: random.Rng) -> List<Unit> {
   if levels == 0 { return [] }
   strata = rng.between(1, 3)
   List.filled_by(rng.between(1, 10), i => Unit {
     name: "{i}",
     size: rng.between(1, 5).pow(3),
     stratum: "{rng.below(strata)}",
-    parts: random_units(levels - 1, edit rng),
+    parts: pinned_units(levels - 1, edit rng),
   })
 }
 
@@ -40,7 +42,7 @@ fn results_of(draw_one: fn([Unit], [Stage], Int) -> Sample fails DesignError) ->
   for seed in 0..500 {
     var rng = random.new(seed)
     stages = List.filled_by(rng.between(1, 3), _ => Stage(rng.between(3, 7), rng.between(1, 2)))
-    hash.add(json.encode(draw_one(random_units(stages.size, edit rng), stages, seed)) catch e {
+    hash.add(json.encode(draw_one(pinned_units(stages.size, edit rng), stages, seed)) catch e {
       refused += 1
       "{e}"
     })

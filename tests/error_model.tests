@@ -4,7 +4,7 @@
 import math
 import multistage { Record }
 import random
-import ./helpers { is_close, random_sample }
+import ./helpers { has_variance, random_sample }
 
 // Returns the records of each unit that was picked from the list.
 fn picks_in(records: [Record], depth: Int) -> List<List<Record>> {
@@ -125,6 +125,6 @@ test "an estimate has the error that the model says, in up to four stages" {
     sample = random_sample(seed)
     variance = model_variance(sample.records, 0) else continue
     estimate = sample.estimate_total(record => measurement(record))
-    expect estimate.standard_error is some(error) and is_close(error * error, variance)
+    expect has_variance(estimate, variance)
   }
 }

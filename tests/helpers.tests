@@ -51,6 +51,19 @@ pub fn estimate_of(sample: Sample, measurements: [F64]) -> Estimate {
   sample.estimate_total(record => by_path.get(record.path()))
 }
 
+pub fn error_of(estimate: Estimate) -> F64 { estimate.standard_error else panic("it has an error") }
+
+pub fn has_variance(estimate: Estimate, variance: F64) -> Bool {
+  is_close(error_of(estimate).powi(2), variance)
+}
+
+// Shows the total, its error and what was borrowed, as in "540.00 ± 44.21 [North, North/1]".
+pub fn summary(estimate: Estimate) -> Text {
+  error = estimate.standard_error?.to_fixed(2) else "none"
+  listed = estimate.borrowed.map(path => path.join("/")).join(", ")
+  "{estimate.total.to_fixed(2)} ± {error} [{listed}]"
+}
+
 // One way in which a draw can go, and how likely that is.
 pub data PossibleDraw { sample: Sample, probability: Fraction }
 
@@ -159,20 +172,25 @@ pub fn lone_member(levels: Int) -> List<Unit> {
   if levels == 0 { [] } else { [Unit { name: "only", parts: lone_member(levels - 1) }] }
 }
 
-// Short lists with mixed strata and uneven sizes give every mix of certain, lone and other picks.
-fn random_units(stages: [Stage], edit rng: random.Rng) -> List<Unit> {
-  stage = stages.first() else return []
-  strata = rng.between(1, stage.sample_size)
-  List.filled_by(rng.between(1, 8), i => Unit {
-    name: "{i}",
-    size: rng.between(1, 3).pow(2),
-    stratum: "{rng.below(strata)}",
-    parts: random_units(stages[1..], edit rng),
+// What random lists are made of. A unit has one of the sizes, times the scale of its stratum.
+pub data Mix { most_units: Int, sizes: List<Int>, scales: List<Int> }
+
+// There's a level for each item of `most_strata`. A list's strata are mixed together.
+pub fn random_units(mix: Mix, most_strata: [Int], edit rng: random.Rng) -> List<Unit> {
+  most = most_strata.first() else return []
+  strata = rng.between(1, most)
+  List.filled_by(rng.between(1, mix.most_units), i => {
+    size = mix.sizes[rng.below(mix.sizes.size)]
+    stratum = rng.below(strata)
+    parts = random_units(mix, most_strata[1..], edit rng)
+    Unit { name: "{i}", size: size * mix.scales[stratum], stratum: "{stratum}", parts }
   })
 }
 
+// Short lists with uneven sizes give every mix of certain, lone and other picks.
 pub fn random_sample(seed: Int) -> Sample {
   var rng = random.new(seed)
   stages = List.filled_by(rng.between(1, 4), _ => Stage(rng.between(1, 4)))
-  multistage.draw(random_units(stages, edit rng), stages, seed)
+  mix = Mix { most_units: 8, sizes: [1, 4, 9], scales: [1, 1, 1, 1] }
+  multistage.draw(random_units(mix, stages.map(stage => stage.sample_size), edit rng), stages, seed)
 }

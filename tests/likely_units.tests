@@ -1,30 +1,27 @@
 // The likelier a unit was, the less say it has in its stratum's variance.
 
 import json
-import multistage { Estimate, Sample, Stage }
+import multistage { Sample, Stage }
 import random
-import ./helpers { estimate_of, five_groups, from_first_starts, group, is_close }
-
-fn summary(estimate: Estimate) -> Text {
-  error = estimate.standard_error else panic("there are several picks")
-  "{estimate.total.to_fixed(2)} ± {error.to_fixed(2)}, {estimate.borrowed.size} borrowed"
+import ./helpers {
+  estimate_of, five_groups, from_first_starts, group, has_variance, is_close, summary,
 }
 
 test "unequal chances have Deville's variance" {
   estimate = estimate_of(from_first_starts(five_groups(0), [Stage(3)]), [90.0, 10.0, 24.0])
-  expect summary(estimate) == "160.00 ± 30.63, 0 borrowed"
-  expect estimate.standard_error is some(error) and is_close(error * error, 544.0 / 0.58)
+  expect summary(estimate) == "160.00 ± 30.63 []"
+  expect has_variance(estimate, 544.0 / 0.58)
 }
 
 test "the later stages add to it" {
   sample = from_first_starts(five_groups(4), [Stage(3), Stage(2)])
   estimate = estimate_of(sample, [20.0, 25.0, 2.0, 3.0, 5.0, 7.0])
-  expect summary(estimate) == "160.00 ± 31.79, 0 borrowed"
+  expect summary(estimate) == "160.00 ± 31.79 []"
 }
 
 test "groups whose own samples give no error have Brewer's" {
   estimate = estimate_of(from_first_starts(five_groups(2), [Stage(3), Stage(1)]), [45.0, 5.0, 12.0])
-  expect summary(estimate) == "160.00 ± 72.11, 0 borrowed"
+  expect summary(estimate) == "160.00 ± 72.11 []"
 }
 
 // The totals are 100, 20 and 40, so the variance is 3/2 * (0.1 * 140² + 100² + 0.4 * 40²) / 9.
@@ -32,7 +29,7 @@ test "one such group is enough for the whole stratum to have Brewer's" {
   var groups = five_groups(1)
   groups[1] = group("B", 5, 2)
   estimate = estimate_of(from_first_starts(groups, [Stage(3), Stage(1)]), [90.0, 5.0, 24.0])
-  expect estimate.standard_error is some(error) and is_close(error * error, 2100.0)
+  expect has_variance(estimate, 2100.0)
 }
 
 test "chances that round to 1 give a tiny error" {
@@ -89,8 +86,7 @@ test "equal totals have no error, even if only one chance is far from 1" {
 // No draw has such a chance, but a file in the earlier form can.
 test "a chance that's nearer to 1 than any float is to 0 isn't refused" {
   near = "{"9".repeat(400)}/1{"0".repeat(400)}"
-  (other, expected) =
-    each((near[..], "30.00 ± 0.00, 0 borrowed"), ("1/2", "50.00 ± 15.00, 0 borrowed"))
+  (other, expected) = each((near[..], "30.00 ± 0.00 []"), ("1/2", "50.00 ± 15.00 []"))
   saved = `[[{"name":"10","stratum":"","size":1,"chance":"NEAR"}],`.replace("NEAR", near)
     + `[{"name":"20","stratum":"","size":1,"chance":"OTHER"}]]`.replace("OTHER", other)
   estimate = json.decode<Sample>(saved).estimate_total(record => record.name().to_float())

@@ -1,14 +1,8 @@
 // By size, a missing record is listed as borrowed unless two who answered are comparable with it.
 
-import multistage { Estimate, Sample, Stage, Unit }
+import multistage { Sample, Stage, Unit }
 import ./fieldwork { estimated }
-import ./helpers { from_first_starts }
-
-fn summary(estimate: Estimate) -> Text {
-  error = estimate.standard_error?.to_fixed(2) else "none"
-  listed = estimate.borrowed.map(path => path.join("/")).join(", ")
-  "{estimate.total.to_fixed(2)} ± {error} [{listed}]"
-}
+import ./helpers { from_first_starts, summary }
 
 test "a missing giant with only one like it is listed by size, and not by count" {
   small = List.filled_by(60, i => Unit { name: "{i}", size: 10 })

@@ -3,6 +3,7 @@
 
 import multistage { DesignError, Fraction, Record, Stage, Unit, draw }
 import random
+import ./helpers { Mix, random_units }
 
 // A stratum needs its minimum and a place for each marked unit. If that leaves any of its units
 // without a chance, it needs one more.
@@ -79,17 +80,8 @@ fn expect_as_modeled(records: [Record], units: [Unit], stages: [Stage], depth: I
   }
 }
 
-// The lists have up to three strata, which are mixed together and differ widely in size, so that a
-// minimum often changes their shares.
-fn random_units(levels: Int, edit rng: random.Rng) -> List<Unit> {
-  if levels == 0 { return [] }
-  strata = rng.between(1, 3)
-  List.filled_by(rng.between(1, 14), i => {
-    stratum = rng.below(strata)
-    size = rng.between(1, 4).pow(3) * [1, 5, 1_000_000_007][stratum]
-    Unit { name: "{i}", size, stratum: "{stratum}", parts: random_units(levels - 1, edit rng) }
-  })
-}
+// Strata that differ so widely in size often have their shares changed by a minimum.
+const lopsided = Mix { most_units: 14, sizes: [1, 8, 27, 64], scales: [1, 5, 1_000_000_007] }
 
 test "every list gives the units and chances that the model says, at each of up to four stages" (
   seed: Int,
@@ -100,7 +92,7 @@ test "every list gives the units and chances that the model says, at each of up 
     Stage(3 * minimum + rng.below(2), minimum)
   })
 
-  units = random_units(stages.size, edit rng)
+  units = random_units(lopsided, List.filled(stages.size, 3), edit rng)
   records = draw(units, stages, seed).records
   expect records.all(record => record.steps.size == stages.size)
   expect_as_modeled(records, units, stages, 0)
@@ -128,7 +120,7 @@ test "with marks, a design is refused or drawn as the model says" {
   for seed in 0..600 {
     var rng = random.new(seed)
     stages = List.filled_by(rng.between(1, 3), _ => Stage(rng.between(4, 9), rng.between(1, 2)))
-    unmarked = random_units(stages.size, edit rng)
+    unmarked = random_units(lopsided, List.filled(stages.size, 3), edit rng)
     units = with_marks(unmarked, rng.between(1, 8), edit rng)
     if model_refusal([], units, stages) is some(refusal) {
       expect draw(units, stages, seed) fails error and error == refusal

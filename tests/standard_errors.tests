@@ -1,18 +1,14 @@
 import math
-import multistage { Sample, Stage, Unit, draw }
+import multistage { Stage, Unit, draw }
 import random
-import ./helpers { TinySurvey, equal_sample, estimate_of, from_first_starts, group, is_close }
-
-// The measurements are in the order of the records.
-fn has_variance(sample: Sample, measurements: [F64], expected: F64) -> Bool {
-  estimate = estimate_of(sample, measurements)
-  estimate.standard_error is some(error) and is_close(error * error, expected)
+import ./helpers {
+  TinySurvey, equal_sample, estimate_of, from_first_starts, group, has_variance, is_close,
 }
 
 // The textbook's formula is N² (1 - n/N) s² / n.
 test "one stage with equal chances has the textbook's variance" {
   sample = equal_sample(4, 10)
-  expect has_variance(sample, [1.0, 3.0, 5.0, 11.0], 100.0 * 0.6 * (56.0 / 3.0) / 4.0)
+  expect has_variance(estimate_of(sample, [1.0, 3.0, 5.0, 11.0]), 100.0 * 0.6 * (56.0 / 3.0) / 4.0)
 }
 
 // The schools' estimated totals are 12 and 42, and their pupils' variances are 2 and 8.
@@ -20,11 +16,8 @@ test "two stages with equal chances have the textbook's variance" {
   schools = List.filled_by(5, i => group("{i}", 1, 6))
   between = 25.0 * (1.0 - 2.0 / 5.0) * 450.0 / 2.0
   within = 5.0 / 2.0 * 36.0 * (1.0 - 2.0 / 6.0) * (2.0 + 8.0) / 2.0
-  expect has_variance(
-    from_first_starts(schools, [Stage(2), Stage(2)]),
-    [1.0, 3.0, 5.0, 9.0],
-    between + within,
-  )
+  sample = from_first_starts(schools, [Stage(2), Stage(2)])
+  expect has_variance(estimate_of(sample, [1.0, 3.0, 5.0, 9.0]), between + within)
 }
 
 // Every list has three units.
@@ -49,19 +42,20 @@ test "up to five stages have the textbook's variance, with measurements of eithe
   levels = rng.between(1, 5)
   sample = draw(even_units(levels), List.filled(levels, Stage(2)), seed)
   measurements = List.filled_by(1 << levels, _ => rng.normal())
-  expect has_variance(sample, measurements, textbook_two_of_three(measurements).1)
+  expect has_variance(estimate_of(sample, measurements), textbook_two_of_three(measurements).1)
 }
 
 test "each stratum adds its own variance, however far apart their means are" {
   units = List.filled_by(8, i => Unit { name: "{i}", stratum: "{i % 2}" })
-  expect has_variance(from_first_starts(units, [Stage(4)]), [1.0, 100.0, 3.0, 104.0], 8.0 + 32.0)
+  sample = from_first_starts(units, [Stage(4)])
+  expect has_variance(estimate_of(sample, [1.0, 100.0, 3.0, 104.0]), 8.0 + 32.0)
 }
 
 // The chances are 1/5 and 3/5, so the weighted measurements are 10 and 20.
 test "a likelier unit adds less, and a certain one adds nothing" {
   units = [10, 20, 30, 40, 1000].map(size => Unit { name: "{size}", size })
   sample = from_first_starts(units, [Stage(3)])
-  expect has_variance(sample, [2.0, 12.0, 999.0], 2.0 * (0.8 * 25.0 + 0.4 * 25.0))
+  expect has_variance(estimate_of(sample, [2.0, 12.0, 999.0]), 2.0 * (0.8 * 25.0 + 0.4 * 25.0))
 }
 
 // The chances are 999,999 and 2 in a million, and the weighted measurements are 0 and 1,000,000.
@@ -69,24 +63,27 @@ test "a unit that's all but certain still has a peer, and adds its small part" {
   sizes = [999_999, 2, 999_999]
   sample =
     from_first_starts(List.filled_by(3, i => Unit { name: "{i}", size: sizes[i] }), [Stage(2)])
-  expect has_variance(sample, [0.0, 2.0], (0.000_001 + 0.999_998) * 2.0 * 500_000.0.powi(2))
+  estimate = estimate_of(sample, [0.0, 2.0])
+  expect has_variance(estimate, (0.000_001 + 0.999_998) * 2.0 * 500_000.0.powi(2))
 }
 
 test "a certain group adds the variance of the sample inside it" {
   sample = from_first_starts([group("Ash", 1, 4), group("Elm", 9, 4)], [Stage(2), Stage(2)])
-  expect has_variance(sample, [1.0, 3.0, 100.0, 104.0], 8.0 + 32.0)
+  expect has_variance(estimate_of(sample, [1.0, 3.0, 100.0, 104.0]), 8.0 + 32.0)
 }
 
 // The weighted measurements are 6 and 18.
 test "with one member from each group, the groups' spread covers both stages" {
   schools = List.filled_by(3, i => group("{i}", 1, 4))
-  expect has_variance(from_first_starts(schools, [Stage(2), Stage(1)]), [1.0, 3.0], 144.0)
+  sample = from_first_starts(schools, [Stage(2), Stage(1)])
+  expect has_variance(estimate_of(sample, [1.0, 3.0]), 144.0)
 }
 
 // The weighted measurements are 3, 6 and 18, whose variance is 63.
 test "strata with one unit each are collapsed" {
   units = List.filled_by(9, i => Unit { name: "{i}", stratum: "{i % 3}" })
-  expect has_variance(from_first_starts(units, [Stage(3)]), [1.0, 2.0, 6.0], 2.0 / 3.0 * 3.0 * 63.0)
+  sample = from_first_starts(units, [Stage(3)])
+  expect has_variance(estimate_of(sample, [1.0, 2.0, 6.0]), 2.0 / 3.0 * 3.0 * 63.0)
 }
 
 // The measurements for each unit of size are 1 and 3, and the strata's sizes are 20 and 2.
@@ -97,7 +94,8 @@ test "collapsed strata are compared by size" {
     stratum: "{size}",
   })
 
-  expect has_variance(from_first_starts(units, [Stage(2)]), [10.0, 3.0], 0.5 * 2.0 * (400.0 + 4.0))
+  sample = from_first_starts(units, [Stage(2)])
+  expect has_variance(estimate_of(sample, [10.0, 3.0]), 0.5 * 2.0 * (400.0 + 4.0))
 }
 
 // The measurements for each unit of size are 1, 2 and 6, whose variance is 7. The lone pick had a
@@ -105,7 +103,8 @@ test "collapsed strata are compared by size" {
 test "a lone pick is compared by size with the certain units in its list" {
   sizes = [100, 200, 2, 2, 2, 2]
   units = List.filled_by(sizes.size, i => Unit { name: "{i}", size: sizes[i] })
-  expect has_variance(from_first_starts(units, [Stage(3)]), [100.0, 400.0, 12.0], 0.75 * 7.0 * 64.0)
+  sample = from_first_starts(units, [Stage(3)])
+  expect has_variance(estimate_of(sample, [100.0, 400.0, 12.0]), 0.75 * 7.0 * 64.0)
 }
 
 // For each unit of size, Ash's estimated total is 1/2 and Elm's is 5/2, whose variance is 2. Elm
@@ -113,17 +112,16 @@ test "a lone pick is compared by size with the certain units in its list" {
 // and 32.
 test "a lone group is compared with a certain one whose own sample has a variance" {
   schools = [group("Ash", 16, 4), group("Elm", 2, 4), group("Oak", 2, 4)]
-  expect has_variance(
-    from_first_starts(schools, [Stage(2), Stage(2)]),
-    [1.0, 3.0, 0.25, 2.25],
-    8.0 + 0.5 * 2.0 * 16.0 + 0.5 * 32.0,
-  )
+  sample = from_first_starts(schools, [Stage(2), Stage(2)])
+  estimate = estimate_of(sample, [1.0, 3.0, 0.25, 2.25])
+  expect has_variance(estimate, 8.0 + 0.5 * 2.0 * 16.0 + 0.5 * 32.0)
 }
 
 // The measurements are 1, 2 and 6, whose variance is 7, and each pick had a chance of 1/2.
 test "a lone pick borrows from a stratum that has two picks, which keeps its own variance" {
   units = List.filled_by(6, i => Unit { name: "{i}", stratum: if i < 4 { "a" } else { "b" } })
-  expect has_variance(from_first_starts(units, [Stage(3)]), [1.0, 2.0, 6.0], 2.0 + 0.5 * 7.0 * 4.0)
+  sample = from_first_starts(units, [Stage(3)])
+  expect has_variance(estimate_of(sample, [1.0, 2.0, 6.0]), 2.0 + 0.5 * 7.0 * 4.0)
 }
 
 // The school's chance of 1/2 doubles both lone picks' weights, and the two schools' totals are
@@ -134,17 +132,14 @@ test "a lone pick at a later stage borrows only from its own list" {
 
   // For each unit of size, the weighted measurements are 2 and 6 in one, and 3 and 2 in the other.
   within = 0.5 * 8.0 * 4.0 + 0.5 * 0.5 * 4.0
-  expect has_variance(
-    from_first_starts(schools, [Stage(2), Stage(2)]),
-    [8.0, 3.0, 12.0, 1.0],
-    0.5 * within,
-  )
+  sample = from_first_starts(schools, [Stage(2), Stage(2)])
+  expect has_variance(estimate_of(sample, [8.0, 3.0, 12.0, 1.0]), 0.5 * within)
 }
 
 // The groups' estimated totals are 4 and 12.
 test "certain groups with one member each are compared with each other" {
   sample = from_first_starts([group("Ash", 4, 4), group("Elm", 4, 4)], [Stage(2), Stage(1)])
-  expect has_variance(sample, [1.0, 3.0], 64.0)
+  expect has_variance(estimate_of(sample, [1.0, 3.0]), 64.0)
 }
 
 test "there's a standard error whenever the first stage picks two or more" (
