@@ -4,7 +4,8 @@
 import math
 import multistage { Record }
 import random
-import ./helpers { has_variance, random_sample }
+import ../helpers/estimates { has_variance }
+import ../helpers/generated { random_sample }
 
 // Returns the records of each unit that was picked from the list.
 fn picks_in(records: [Record], depth: Int) -> List<List<Record>> {

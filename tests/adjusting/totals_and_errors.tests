@@ -1,9 +1,11 @@
+// Adjusted totals and their standard errors, in cases that are worked by hand.
+
 import json
 import multistage { Basis, Estimate, Sample, Stage, Unit }
-import ./fieldwork { adjusted, estimated, three_firms, three_schools }
-import ./helpers {
-  equal_sample, error_of, estimate_of, from_first_starts, group, has_variance, is_close,
-  lone_member, summary,
+import ../helpers/estimates { error_of, estimate_of, has_variance, is_close, summary }
+import ../helpers/responses { adjusted, estimated }
+import ../helpers/samples {
+  equal_sample, from_first_starts, group, lone_member, three_firms, three_schools,
 }
 
 test "the variance has a part for the drawing and a part for the missing" {

@@ -3,7 +3,8 @@
 import multistage { Stage, Unit, draw, draw_with }
 import random
 import xxh
-import ./helpers { from_first_starts, is_close }
+import ../helpers/estimates { is_close }
+import ../helpers/samples { from_first_starts }
 
 // Four units with 1, 2, 3 and 4 times this size, each of which has the same parts.
 fn one_to_four(size: Int, parts: [Unit] = []) -> List<Unit> {

@@ -1,7 +1,9 @@
 // An error that rests on borrowed variance has to say where.
 
 import multistage { Estimate, Stage, Unit, draw }
-import ./helpers { TinySurvey, estimate_of, from_first_starts, group, is_close }
+import ../helpers/estimates { estimate_of, is_close }
+import ../helpers/generated { TinySurvey }
+import ../helpers/samples { from_first_starts, group }
 
 fn borrowers(estimate: Estimate) -> List<Text> { estimate.borrowed.map(path => path.join("/")) }
 

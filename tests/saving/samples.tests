@@ -2,7 +2,8 @@ import bytes { Bytes }
 import codec
 import json { Json }
 import multistage { Sample, Stage, Unit, draw }
-import ./helpers { TinySurvey, equal_sample, from_first_starts, group }
+import ../helpers/generated { TinySurvey }
+import ../helpers/samples { equal_sample, from_first_starts, group }
 
 test "a sample is saved as each record's steps, with a checksum" {
   sample = from_first_starts(

@@ -3,7 +3,8 @@
 import math
 import multistage { Fraction, Stage, Unit, draw_with }
 import random
-import ./helpers { PossibleDraw, every_draw, is_close }
+import ../helpers/estimates { is_close }
+import ../helpers/generated { PossibleDraw, every_draw }
 
 // A member's name ends with its measurement.
 fn members(measurements: [Int], size: Int = 1, stratum: Str = "") -> List<Unit> {

@@ -3,7 +3,7 @@
 import math
 import multistage { Record, Response, Stage, draw }
 import random
-import ./helpers { group }
+import ../helpers/samples { group }
 
 fn school_of(record: Record) -> Int { record.steps[0].name.to_int() else panic("it's a number") }
 

@@ -6,7 +6,7 @@ import json
 import multistage { DesignError, Sample, Stage, Unit, draw, draw_with }
 import random
 import xxh
-import ./helpers { group, six_schools }
+import ../helpers/samples { group, six_schools }
 
 // README.md's way to repeat a draw from a version whose starts came from the seed alone.
 fn draw_as_before(units: [Unit], stages: [Stage], seed: Int) -> Sample {

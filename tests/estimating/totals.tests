@@ -1,9 +1,12 @@
+// A sample's estimated total, and the measurements that are refused.
+
 import multistage { EstimateError, Sample, Stage, Unit, draw }
 import random
-import ./helpers {
-  DeepList, MarkedSurvey, TinySurvey, deep_stages, deep_units, equal_units, every_draw,
-  from_first_starts, group, is_close, lone_member, member_paths,
+import ../helpers/estimates { is_close }
+import ../helpers/generated {
+  DeepList, MarkedSurvey, TinySurvey, deep_stages, deep_units, every_draw, member_paths,
 }
+import ../helpers/samples { equal_units, from_first_starts, group, lone_member }
 
 // Pupils 0 and 2 of Ash have a weight of 8, and pupils 0 and 3 of Oak have one of 4.
 fn two_schools() -> Sample {

@@ -2,8 +2,9 @@
 
 import json
 import multistage { Sample, Stage, Unit, draw }
-import ./fieldwork { adjusted, estimated }
-import ./helpers { estimate_of, from_first_starts, has_variance, is_close }
+import ../helpers/estimates { estimate_of, has_variance, is_close }
+import ../helpers/responses { adjusted, estimated }
+import ../helpers/samples { from_first_starts }
 
 // Units that are named A, B, C and so on. `marked` has the letters of those that are always taken.
 fn lettered(sizes: [Int], marked: Str = "") -> List<Unit> {

@@ -2,7 +2,8 @@
 
 import json
 import multistage { Sample, Stage, Unit, draw }
-import ./helpers { TinySurvey, equal_sample, from_first_starts, group }
+import ../helpers/generated { TinySurvey }
+import ../helpers/samples { equal_sample, from_first_starts, group }
 
 test "a sample reads back as it is, or indented afresh" {
   saved = json.encode(equal_sample(2, 4))

@@ -1,68 +1,8 @@
-import multistage { Estimate, Fraction, Sample, Stage, Unit }
+// Generated surveys, and every way in which a draw can go.
+
+import multistage { Fraction, Sample, Stage, Unit }
 import random
-
-pub fn is_close(a: F64, b: F64) -> Bool { (a - b).abs() <= 1e-9 * max(1.0, b.abs()) }
-
-// Units of size 1, which are named 0, 1 and so on.
-pub fn equal_units(count: Size) -> List<Unit> { List.filled_by(count, i => Unit { name: "{i}" }) }
-
-pub fn group(name: Str, size: Int, members: Size, stratum: Str = "") -> Unit {
-  Unit { name, size, stratum, parts: equal_units(members) }
-}
-
-// From starts of 0, three picks are A, B and D, with chances of 9/10, 1/2 and 3/5.
-pub fn five_groups(members: Size) -> List<Unit> {
-  sizes = [("A", 9), ("B", 5), ("C", 4), ("D", 6), ("E", 6)]
-  sizes.map(((name, size)) => group(name, size, members))
-}
-
-// The schools in README.md's first example.
-pub fn six_schools() -> List<Unit> {
-  [
-    school("Ash", "town", 600),
-    school("Elm", "town", 100),
-    school("Fir", "town", 150),
-    school("Oak", "town", 50),
-    school("Yew", "country", 120),
-    school("Bay", "country", 180),
-  ]
-}
-
-fn school(name: Str, stratum: Str, pupils: Size) -> Unit {
-  parts = List.filled_by(pupils, i => Unit { name: "pupil {i + 1}" })
-  Unit { name, stratum, size: pupils, parts }
-}
-
-// Draws from starts of 0, so that the picks can be worked out by hand.
-pub fn from_first_starts(units: [Unit], stages: [Stage]) -> Sample {
-  multistage.draw_with(units, stages, _ => 0)
-}
-
-// Two of four are members 0 and 2, each with a chance of 1/2.
-pub fn equal_sample(picks: Int, units: Size) -> Sample {
-  from_first_starts(equal_units(units), [Stage(picks)])
-}
-
-// The measurements are in the order of the records.
-pub fn estimate_of(sample: Sample, measurements: [F64]) -> Estimate {
-  by_path = Map.of_pairs(
-    List.filled_by(measurements.size, i => (sample.records[i].path(), measurements[i]))
-  )
-  sample.estimate_total(record => by_path.get(record.path()))
-}
-
-pub fn error_of(estimate: Estimate) -> F64 { estimate.standard_error else panic("it has an error") }
-
-pub fn has_variance(estimate: Estimate, variance: F64) -> Bool {
-  is_close(error_of(estimate).powi(2), variance)
-}
-
-// Shows the total, its error and what was borrowed, as in "540.00 ± 44.21 [North, North/1]".
-pub fn summary(estimate: Estimate) -> Text {
-  error = estimate.standard_error?.to_fixed(2) else "none"
-  listed = estimate.borrowed.map(path => path.join("/")).join(", ")
-  "{estimate.total.to_fixed(2)} ± {error} [{listed}]"
-}
+import ./samples { lone_member }
 
 // One way in which a draw can go, and how likely that is.
 pub data PossibleDraw { sample: Sample, probability: Fraction }
@@ -167,10 +107,6 @@ pub fn deep_units(lists: [DeepList]) -> List<Unit> {
 }
 
 pub fn deep_stages(lists: [DeepList]) -> List<Stage> { lists.map(list => Stage(4, list.minimum)) }
-
-pub fn lone_member(levels: Int) -> List<Unit> {
-  if levels == 0 { [] } else { [Unit { name: "only", parts: lone_member(levels - 1) }] }
-}
 
 // What random lists are made of. A unit has one of the sizes, times the scale of its stratum.
 pub data Mix { most_units: Int, sizes: List<Int>, scales: List<Int> }

@@ -1,8 +1,9 @@
 // By size, a missing record is listed as borrowed unless two who answered are comparable with it.
 
 import multistage { Sample, Stage, Unit }
-import ./fieldwork { estimated }
-import ./helpers { from_first_starts, summary }
+import ../helpers/estimates { summary }
+import ../helpers/responses { estimated }
+import ../helpers/samples { from_first_starts }
 
 test "a missing giant with only one like it is listed by size, and not by count" {
   small = List.filled_by(60, i => Unit { name: "{i}", size: 10 })

@@ -3,7 +3,8 @@
 import math
 import multistage { Sample, Stage, Unit, draw }
 import random
-import ./helpers { from_first_starts, random_sample }
+import ../helpers/generated { random_sample }
+import ../helpers/samples { from_first_starts }
 
 // Sixty small firms, two marked ones and two large ones. A name ends with its measurement.
 fn firms() -> List<Unit> {

@@ -3,7 +3,7 @@
 
 import multistage { DesignError, Fraction, Record, Stage, Unit, draw }
 import random
-import ./helpers { Mix, random_units }
+import ../helpers/generated { Mix, random_units }
 
 // A stratum needs its minimum and a place for each marked unit. If that leaves any of its units
 // without a chance, it needs one more.

@@ -1,16 +1,6 @@
-// Small samples, drawn from starts of 0, and a short way to say what became of their records.
+// A short way to say what became of a sample's records.
 
-import multistage { Adjustment, Basis, Estimate, Outcome, Response, Sample, Stage, Unit }
-import ./helpers { five_groups, from_first_starts }
-
-// Two pupils from each of schools A, B and D.
-pub fn three_schools() -> Sample { from_first_starts(five_groups(4), [Stage(3), Stage(2)]) }
-
-// G, A and C, with weights of 1, 3 and 3/2.
-pub fn three_firms() -> Sample {
-  sizes = [("G", 100), ("A", 10), ("B", 20), ("C", 20), ("D", 10)]
-  from_first_starts(sizes.map(((name, size)) => Unit { name, size }), [Stage(3)])
-}
+import multistage { Adjustment, Basis, Estimate, Outcome, Response, Sample }
 
 table outcome_of(word: Str) -> Outcome {
   "missing" => :missing

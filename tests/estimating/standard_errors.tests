@@ -1,9 +1,11 @@
+// Compares standard errors with textbook formulas, cases worked by hand and many draws.
+
 import math
 import multistage { Stage, Unit, draw }
 import random
-import ./helpers {
-  TinySurvey, equal_sample, estimate_of, from_first_starts, group, has_variance, is_close,
-}
+import ../helpers/estimates { estimate_of, has_variance, is_close }
+import ../helpers/generated { TinySurvey }
+import ../helpers/samples { equal_sample, from_first_starts, group }
 
 // The textbook's formula is N² (1 - n/N) s² / n.
 test "one stage with equal chances has the textbook's variance" {

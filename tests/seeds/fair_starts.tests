@@ -2,7 +2,7 @@
 
 import multistage { Sample, Stage, Unit, draw, draw_with }
 import random
-import ./helpers { equal_units }
+import ../helpers/samples { equal_units }
 
 // Whether each of this many units was picked about as often as the others.
 fn are_picked_evenly(samples: [Sample], count: Size) -> Bool {

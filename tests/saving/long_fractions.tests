@@ -3,7 +3,7 @@
 import bytes { Bytes }
 import json { Json }
 import multistage { Fraction, Response, Stage, Unit }
-import ./helpers { from_first_starts }
+import ../helpers/samples { from_first_starts }
 
 data Kept is Json, Bytes { fraction: Fraction }
 

@@ -3,9 +3,8 @@
 import json
 import multistage { Sample, Stage }
 import random
-import ./helpers {
-  estimate_of, five_groups, from_first_starts, group, has_variance, is_close, summary,
-}
+import ../helpers/estimates { estimate_of, has_variance, is_close, summary }
+import ../helpers/samples { five_groups, from_first_starts, group }
 
 test "unequal chances have Deville's variance" {
   estimate = estimate_of(from_first_starts(five_groups(0), [Stage(3)]), [90.0, 10.0, 24.0])

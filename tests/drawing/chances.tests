@@ -1,10 +1,12 @@
+// A record's reported chance has to be exact, and its real one.
+
 import multistage { Fraction, Sample, Stage, Unit, draw, draw_with }
 import sim
 import tasks
-import ./helpers {
-  DeepList, MarkedSurvey, TinySurvey, deep_stages, deep_units, equal_units, every_draw,
-  from_first_starts, group, member_paths,
+import ../helpers/generated {
+  DeepList, MarkedSurvey, TinySurvey, deep_stages, deep_units, every_draw, member_paths,
 }
+import ../helpers/samples { equal_units, from_first_starts, group }
 
 fn districts() -> List<Unit> {
   [

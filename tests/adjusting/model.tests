@@ -6,7 +6,8 @@ import multistage {
   Adjustment, Basis, Class, Estimate, Fraction, Outcome, Record, Response, Sample,
 }
 import random
-import ./helpers { is_close, random_sample }
+import ../helpers/estimates { is_close }
+import ../helpers/generated { random_sample }
 
 data Person { record: Record, outcome: Outcome, class: Text, x: Int, y: F64 }
 

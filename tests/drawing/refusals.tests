@@ -1,3 +1,5 @@
+// A design with a fault has to be refused, wherever the fault is.
+
 import multistage { DesignError, Stage, Unit, draw, draw_with }
 
 const stages: List<Stage> = [Stage(2), Stage(3), Stage(4, 2), Stage(2)]

@@ -1,7 +1,7 @@
 // The chances have to be real even if another draw with the same seed chose the units.
 
 import multistage { Sample, Stage, Unit, draw }
-import ./helpers { equal_units, lone_member, six_schools }
+import ../helpers/samples { equal_units, lone_member, six_schools }
 
 fn pick_one(names: [Text], size: Int, seed: Int) -> Text {
   draw(names.map(name => Unit { name, size }), [Stage(1)], seed).records[0].name()

@@ -1,7 +1,9 @@
+// An adjustment's classes, factors and weights, and the classes that are refused.
+
 import json
 import multistage { Adjustment, AdjustmentError, Basis, Class, Fraction, Response, Sample }
-import ./fieldwork { adjusted, three_firms, three_schools }
-import ./helpers { equal_sample }
+import ../helpers/responses { adjusted }
+import ../helpers/samples { equal_sample, three_firms, three_schools }
 
 fn factors(adjustment: Adjustment) -> List<Text> {
   adjustment.classes.map(class => "{class.name} {class.factor}")

@@ -1,0 +1,56 @@
+// Small hierarchies and samples that several files use.
+
+import multistage { Sample, Stage, Unit }
+
+// Units of size 1, which are named 0, 1 and so on.
+pub fn equal_units(count: Size) -> List<Unit> { List.filled_by(count, i => Unit { name: "{i}" }) }
+
+pub fn group(name: Str, size: Int, members: Size, stratum: Str = "") -> Unit {
+  Unit { name, size, stratum, parts: equal_units(members) }
+}
+
+pub fn lone_member(levels: Int) -> List<Unit> {
+  if levels == 0 { [] } else { [Unit { name: "only", parts: lone_member(levels - 1) }] }
+}
+
+// From starts of 0, three picks are A, B and D, with chances of 9/10, 1/2 and 3/5.
+pub fn five_groups(members: Size) -> List<Unit> {
+  sizes = [("A", 9), ("B", 5), ("C", 4), ("D", 6), ("E", 6)]
+  sizes.map(((name, size)) => group(name, size, members))
+}
+
+// The schools in README.md's first example.
+pub fn six_schools() -> List<Unit> {
+  [
+    school("Ash", "town", 600),
+    school("Elm", "town", 100),
+    school("Fir", "town", 150),
+    school("Oak", "town", 50),
+    school("Yew", "country", 120),
+    school("Bay", "country", 180),
+  ]
+}
+
+fn school(name: Str, stratum: Str, pupils: Size) -> Unit {
+  parts = List.filled_by(pupils, i => Unit { name: "pupil {i + 1}" })
+  Unit { name, stratum, size: pupils, parts }
+}
+
+// Draws from starts of 0, so that the picks can be worked out by hand.
+pub fn from_first_starts(units: [Unit], stages: [Stage]) -> Sample {
+  multistage.draw_with(units, stages, _ => 0)
+}
+
+// Two of four are members 0 and 2, each with a chance of 1/2.
+pub fn equal_sample(picks: Int, units: Size) -> Sample {
+  from_first_starts(equal_units(units), [Stage(picks)])
+}
+
+// Two pupils from each of schools A, B and D.
+pub fn three_schools() -> Sample { from_first_starts(five_groups(4), [Stage(3), Stage(2)]) }
+
+// G, A and C, with weights of 1, 3 and 3/2.
+pub fn three_firms() -> Sample {
+  sizes = [("G", 100), ("A", 10), ("B", 20), ("C", 20), ("D", 10)]
+  from_first_starts(sizes.map(((name, size)) => Unit { name, size }), [Stage(3)])
+}
