@@ -44,21 +44,6 @@ test "sizes that count the members give everybody the same weight" (seed: Int) {
   expect sample.records.map(record => "{record.weight()}") == List.filled(8, "25/2")
 }
 
-test "a seed repeats its sample, and other seeds give others" {
-  schools = [group("Ash", 1, 100), group("Elm", 1, 100)]
-  stages = [Stage(1), Stage(1)]
-  expect draw(schools, stages, 7) == draw(schools, stages, 7)
-  expect Set.of(List.filled_by(4000, seed => draw(schools, stages, seed).records[0].path())).size
-    == 200
-}
-
-test "a fault is refused whatever the seed, even in a group that's unlikely to be picked" (
-  seed: Int,
-) {
-  schools = [group("Ash", 1_000_000, 5), group("Elm", 1, 0)]
-  expect draw(schools, [Stage(1), Stage(1)], seed) fails :empty_list(["Elm"])
-}
-
 // Wrapping it around would hide a source that favors some starts, such as one from 0 to n.
 test "a start outside its range is a panic" {
   sim.allow_panics(1)

@@ -2,49 +2,8 @@
 
 import multistage { Stage, Unit, draw, draw_with }
 import random
-import xxh
 import ../helpers/estimates { is_close }
-import ../helpers/samples { from_first_starts }
-
-// Four units with 1, 2, 3 and 4 times this size, each of which has the same parts.
-fn one_to_four(size: Int, parts: [Unit] = []) -> List<Unit> {
-  List.filled_by(4, i => Unit { name: "{i + 1}", size: (i + 1) * size, parts })
-}
-
-// The last makes the total 3/4 of the largest Int, where a start that's taken as the remainder of a
-// random word is far from even.
-const magnitudes = [1, 1_000_003, 1_000_000_000_039, Int.max_value() / 40 * 3]
-
-test "however large the sizes are, seeds pick each member about as often as its chance says" {
-  size = each(magnitudes)
-  firms = one_to_four(size, one_to_four(size))
-  draws = 3000
-  var times_picked = Map<List<Text>, Int>(), chances = Map<List<Text>, F64>()
-  for seed in 0..draws {
-    for record in draw(firms, [Stage(2), Stage(1)], seed).records {
-      times_picked.increment(record.path())
-      chances[record.path()] = record.chance.to_float()
-    }
-  }
-
-  expect chances.size == 16
-  for path, chance in chances {
-    expected = F64(draws) * chance
-    deviation = (expected * (1.0 - chance)).sqrt()
-    expect (F64(times_picked[path]) - expected).abs() < 4.0 * deviation
-  }
-}
-
-// Counting can't see a start that has lost its last digits, or a bias of less than a few percent.
-test "a seed's starts are exactly the standard generator's for the hash of its draw" (seed: Int) {
-  size = each(magnitudes)
-  firms = one_to_four(size, one_to_four(size))
-  stages = [Stage(2), Stage(2)]
-  parts = firms.map(unit => "1:{unit.name}0:{unit.size};").join("")
-  lists = firms.map(unit => "1:{unit.name}0:{unit.size};4:{parts}").join("")
-  var rng = random.new(xxh.xxh64("multistage draw {seed},2:2,1;2,1;4:{lists}"))
-  expect draw(firms, stages, seed) == draw_with(firms, stages, n => rng.below(n))
-}
+import ../helpers/samples { from_first_starts, magnitudes, one_to_four }
 
 test "a unit is picked from the first to the last of its own starts, and no further" {
   size = each(magnitudes)

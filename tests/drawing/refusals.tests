@@ -1,6 +1,7 @@
 // A design with a fault has to be refused, wherever the fault is.
 
 import multistage { DesignError, Stage, Unit, draw, draw_with }
+import ../helpers/samples { group }
 
 const stages: List<Stage> = [Stage(2), Stage(3), Stage(4, 2), Stage(2)]
 
@@ -76,4 +77,11 @@ test "a sample size or a minimum below 1 is refused at every stage" {
 
 test "a hierarchy that has fewer levels than there are stages is refused" {
   expect draw(hierarchy(3), stages, 0) fails :empty_list(["a", "a", "a"])
+}
+
+test "a fault is refused whatever the seed, even in a group that's unlikely to be picked" (
+  seed: Int,
+) {
+  schools = [group("Ash", 1_000_000, 5), group("Elm", 1, 0)]
+  expect draw(schools, [Stage(1), Stage(1)], seed) fails :empty_list(["Elm"])
 }

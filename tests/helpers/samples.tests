@@ -54,3 +54,12 @@ pub fn three_firms() -> Sample {
   sizes = [("G", 100), ("A", 10), ("B", 20), ("C", 20), ("D", 10)]
   from_first_starts(sizes.map(((name, size)) => Unit { name, size }), [Stage(3)])
 }
+
+// Four units with 1, 2, 3 and 4 times this size, each of which has the same parts.
+pub fn one_to_four(size: Int, parts: [Unit] = []) -> List<Unit> {
+  List.filled_by(4, i => Unit { name: "{i + 1}", size: (i + 1) * size, parts })
+}
+
+// Sizes for `one_to_four`. The last makes the total 3/4 of the largest Int, where a start that's
+// taken as the remainder of a random word is far from even.
+pub const magnitudes = [1, 1_000_003, 1_000_000_000_039, Int.max_value() / 40 * 3]

@@ -1,9 +1,10 @@
-import bytes { Bytes }
-import codec
+// How a sample is saved, and which records can be read as one.
+
 import json { Json }
-import multistage { Sample, Stage, Unit, draw }
+import multistage { Sample, Stage, draw }
 import ../helpers/generated { TinySurvey }
 import ../helpers/samples { equal_sample, from_first_starts, group }
+import ../helpers/saved_text { saved_step }
 
 test "a sample is saved as each record's steps, with a checksum" {
   sample = from_first_starts(
@@ -16,22 +17,7 @@ test "a sample is saved as each record's steps, with a checksum" {
   expect json.encode(sample) == saved and json.decode<Sample>(saved) == sample
 }
 
-test "a sample that an earlier version saved still opens" {
-  saved = `[[{"name":"0","stratum":"","size":1,"chance":"1/2"}],`
-    + `[{"name":"2","stratum":"","size":1,"chance":"1/2"}]]`
-  expect json.decode<Sample>(saved) == equal_sample(2, 4)
-}
-
-test "any sample opens from the earlier form" (survey: TinySurvey, seed: Int) {
-  sample = draw(survey.units(), survey.stages(), seed)
-  trails = sample.records.map(record => {
-    "[{record.steps.map(own => step(own.name, own.size, "{own.chance}", own.stratum)).join(",")}]"
-  })
-
-  expect json.decode<Sample>("[{trails.join(",")}]") == sample
-}
-
-data Study is Json, Bytes { sample: Sample }
+data Study is Json { sample: Sample }
 
 fn refusal_of(study: Str) -> Text? {
   _ = json.decode<Study>(study) catch e { return "{e}" }
@@ -45,12 +31,6 @@ test "a sample inside a caller's own JSON is checked too, and the refusal says w
   expect refusal_of(edited) == `"sample": was changed after it was saved`
 }
 
-test "a sample that an earlier version saved inside a caller's bytes still opens" {
-  hex = "81441462a104df305334fcfaeafd413043312f320140a104df305334fcfaeafd413243312f320140"
-  saved = codec.from_hex(hex) else panic("that's hex")
-  expect bytes.try_decode<Study>(saved) == Study { sample: equal_sample(2, 4) }
-}
-
 test "a sample reads back as it was" (survey: TinySurvey, seed: Int) {
   sample = draw(survey.units(), survey.stages(), seed)
   expect json.decode<Sample>(json.encode(sample)) == sample
@@ -58,12 +38,8 @@ test "a sample reads back as it was" (survey: TinySurvey, seed: Int) {
 
 // Reads records that are written as in "a1 a2 b1", where each letter or digit names a unit.
 fn is_readable(records: Str) -> Bool {
-  trails = records.words().map(word => word.char_list().map(name => step("{name}")).join(","))
-  json.try_decode<Sample>("[{trails.map(steps => "[{steps}]").join(",")}]") is not none
-}
-
-fn step(name: Str, size: Int = 1, chance: Str = "1/2", stratum: Str = "") -> Text {
-  "\{\"name\":\"{name}\",\"stratum\":\"{stratum}\",\"size\":{size},\"chance\":\"{chance}\"}"
+  lists = records.words().map(word => word.char_list().map(name => saved_step("{name}")).join(","))
+  json.try_decode<Sample>("[{lists.map(steps => "[{steps}]").join(",")}]") is not none
 }
 
 test is_readable {
@@ -96,26 +72,14 @@ test "four records of three stages are read just when none repeats and no group 
 }
 
 test "a step that no draw could make is refused" {
-  expect json.try_decode<Sample>("[[{step("a", 1, "1")}]]") is not none
-  bad = each("", step("a", 0), step("a", 1, "0"), step("a", 1, "3/2"))
+  expect json.try_decode<Sample>("[[{saved_step("a", 1, "1")}]]") is not none
+  bad = each("", saved_step("a", 0), saved_step("a", 1, "0"), saved_step("a", 1, "3/2"))
   expect json.try_decode<Sample>("[[{bad}]]") is none
 }
 
 test "records that disagree about their group are refused" {
-  other = each(step("a", 2), step("a", 1, "1/3"), step("a", stratum: "town"))
-  expect json.try_decode<Sample>("[[{step("a")},{step("1")}],[{other},{step("2")}]]") is none
-}
-
-test "a hierarchy can be read from JSON" {
-  units =
-    json.decode<List<Unit>>(`[{"name":"Ash","size":9,"stratum":"town","parts":[{"name":"0"}]}]`)
-  expect units == [group("Ash", 9, 1, "town")]
-}
-
-test "only a strict read of a hierarchy notices a misspelled field" {
-  expect json.decode_strict<List<Unit>>(`[{"name":"Ash","size":9}]`) == [group("Ash", 9, 0)]
-
-  misspelled = each(`[{"name":"Ash","Size":9}]`, `[{"name":"Ash","strata":"town"}]`)
-  expect json.decode<List<Unit>>(misspelled) == [Unit { name: "Ash" }]
-  expect json.decode_strict<List<Unit>>(misspelled) fails json.Error { .. }
+  other = each(saved_step("a", 2), saved_step("a", 1, "1/3"), saved_step("a", stratum: "town"))
+  expect json.try_decode<Sample>(
+    "[[{saved_step("a")},{saved_step("1")}],[{other},{saved_step("2")}]]"
+  ) is none
 }

@@ -1,8 +1,10 @@
-// The chances have to be real even if the draw's seed also ordered or chose the units.
+// A seed has to give even starts, so that the chances are real, even if it also ordered or chose
+// the units.
 
 import multistage { Sample, Stage, Unit, draw, draw_with }
 import random
-import ../helpers/samples { equal_units }
+import xxh
+import ../helpers/samples { equal_units, magnitudes, one_to_four }
 
 // Whether each of this many units was picked about as often as the others.
 fn are_picked_evenly(samples: [Sample], count: Size) -> Bool {
@@ -66,4 +68,35 @@ test "no start of a draw is related to a number that the standard generator give
   }
 
   expect pairs.values().all(times => (F64(times) / F64(draws) - 1.0 / 9.0).abs() < 0.03)
+}
+
+test "however large the sizes are, seeds pick each member about as often as its chance says" {
+  size = each(magnitudes)
+  firms = one_to_four(size, one_to_four(size))
+  draws = 3000
+  var times_picked = Map<List<Text>, Int>(), chances = Map<List<Text>, F64>()
+  for seed in 0..draws {
+    for record in draw(firms, [Stage(2), Stage(1)], seed).records {
+      times_picked.increment(record.path())
+      chances[record.path()] = record.chance.to_float()
+    }
+  }
+
+  expect chances.size == 16
+  for path, chance in chances {
+    expected = F64(draws) * chance
+    deviation = (expected * (1.0 - chance)).sqrt()
+    expect (F64(times_picked[path]) - expected).abs() < 4.0 * deviation
+  }
+}
+
+// Counting can't see a start that has lost its last digits, or a bias of less than a few percent.
+test "a seed's starts are exactly the standard generator's for the hash of its draw" (seed: Int) {
+  size = each(magnitudes)
+  firms = one_to_four(size, one_to_four(size))
+  stages = [Stage(2), Stage(2)]
+  parts = firms.map(unit => "1:{unit.name}0:{unit.size};").join("")
+  lists = firms.map(unit => "1:{unit.name}0:{unit.size};4:{parts}").join("")
+  var rng = random.new(xxh.xxh64("multistage draw {seed},2:2,1;2,1;4:{lists}"))
+  expect draw(firms, stages, seed) == draw_with(firms, stages, n => rng.below(n))
 }

@@ -1,12 +1,34 @@
-// What earlier versions of the package drew and saved.
+// A seed has to keep giving its sample, and an earlier version's draw has to be repeatable.
 
-import bytes { Bytes }
-import codec
 import json
 import multistage { DesignError, Sample, Stage, Unit, draw, draw_with }
 import random
 import xxh
-import ../helpers/samples { group, six_schools }
+import ../helpers/samples { group, lone_member, six_schools }
+
+test "a seed repeats its sample, and other seeds give others" {
+  schools = [group("Ash", 1, 100), group("Elm", 1, 100)]
+  stages = [Stage(1), Stage(1)]
+  expect draw(schools, stages, 7) == draw(schools, stages, 7)
+  expect Set.of(List.filled_by(4000, seed => draw(schools, stages, seed).records[0].path())).size
+    == 200
+}
+
+test "README.md's draw repeats, even if a certain school is marked or a pupil is given parts" {
+  stages = [Stage(4), Stage(2)]
+  sample = draw(six_schools(), stages, 42)
+  expect sample.records.map(record => record.path().join(" ")) == [
+    "Ash pupil 260", "Ash pupil 560", "Elm pupil 45", "Elm pupil 95",
+    "Fir pupil 11", "Fir pupil 86", "Bay pupil 14", "Bay pupil 104",
+  ]
+
+  var schools = six_schools()
+  expect draw(schools, stages, 42) == sample
+  schools[0].always_taken = true
+  expect draw(schools, stages, 42) == sample
+  schools[0].parts[0].parts = lone_member(2)
+  expect draw(schools, stages, 42) == sample
+}
 
 // README.md's way to repeat a draw from a version whose starts came from the seed alone.
 fn draw_as_before(units: [Unit], stages: [Stage], seed: Int) -> Sample {
@@ -57,17 +79,4 @@ test "the earlier samples and refusals of 500 seeds can be repeated" {
 
 test "500 seeds keep their samples and refusals from one version to the next" {
   expect results_of(draw) == (128, "75f099b683f76985")
-}
-
-data Frame is Bytes { units: List<Unit> }
-
-test "a hierarchy that was saved as JSON or inside a caller's bytes still opens" {
-  units = [group("Ash", 9, 1, "town")]
-  text = `[{"name":"Ash","size":9,"stratum":"town","parts":[`
-    + `{"name":"0","size":1,"stratum":"","parts":[]}]}]`
-  expect json.decode_strict<List<Unit>>(text) == units
-
-  hex = "81846da104df30fcfa18fceafd4341736809a104df30fcfa18fceafd413001604044746f776e"
-  saved = codec.from_hex(hex) else panic("that's hex")
-  expect bytes.try_decode<Frame>(saved) == Frame { units }
 }

@@ -1,7 +1,7 @@
 // The chances have to be real even if another draw with the same seed chose the units.
 
 import multistage { Sample, Stage, Unit, draw }
-import ../helpers/samples { equal_units, lone_member, six_schools }
+import ../helpers/samples { equal_units, lone_member }
 
 fn pick_one(names: [Text], size: Int, seed: Int) -> Text {
   draw(names.map(name => Unit { name, size }), [Stage(1)], seed).records[0].name()
@@ -39,22 +39,6 @@ test "one seed can pick ten units, and later one of those ten" {
   }
 
   expect times_picked.size == 100 and times_picked.values().all(times => 50 <= times <= 160)
-}
-
-test "README.md's draw repeats, even if a certain school is marked or a pupil is given parts" {
-  stages = [Stage(4), Stage(2)]
-  sample = draw(six_schools(), stages, 42)
-  expect sample.records.map(record => record.path().join(" ")) == [
-    "Ash pupil 260", "Ash pupil 560", "Elm pupil 45", "Elm pupil 95",
-    "Fir pupil 11", "Fir pupil 86", "Bay pupil 14", "Bay pupil 104",
-  ]
-
-  var schools = six_schools()
-  expect draw(schools, stages, 42) == sample
-  schools[0].always_taken = true
-  expect draw(schools, stages, 42) == sample
-  schools[0].parts[0].parts = lone_member(2)
-  expect draw(schools, stages, 42) == sample
 }
 
 data Design { units: List<Unit>, stages: List<Stage> }
