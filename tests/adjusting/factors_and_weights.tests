@@ -2,12 +2,8 @@
 
 import json
 import multistage { Adjustment, AdjustmentError, Basis, Class, Fraction, Response, Sample }
-import ../helpers/responses { adjusted }
+import ../helpers/responses { adjusted, factors }
 import ../helpers/samples { equal_sample, three_firms, three_schools }
-
-fn factors(adjustment: Adjustment) -> List<Text> {
-  adjustment.classes.map(class => "{class.name} {class.factor}")
-}
 
 fn weights(adjustment: Adjustment) -> List<Text> {
   adjustment.respondents.map(respondent => "{respondent.adjusted_weight()}")

@@ -2,8 +2,8 @@
 
 import multistage { Sample, Stage, Unit }
 import ../helpers/estimates { summary }
-import ../helpers/responses { estimated }
-import ../helpers/samples { from_first_starts }
+import ../helpers/responses { adjusted, estimated, factors }
+import ../helpers/samples { from_first_starts, lettered, picks }
 
 test "a missing giant with only one like it is listed by size, and not by count" {
   small = List.filled_by(60, i => Unit { name: "{i}", size: 10 })
@@ -14,11 +14,8 @@ test "a missing giant with only one like it is listed by size, and not by count"
   expect summary(estimated(sample, results)) == "11383.61 ± 1309.19 []"
 }
 
-// Takes all of A, B, C and D.
-fn census(sizes: [Int]) -> Sample {
-  units = List.filled_by(4, i => Unit { name: "ABCD"[i..=i], size: sizes[i] })
-  from_first_starts(units, [Stage(4)])
-}
+// Takes all of A, B, C and so on.
+fn census(sizes: [Int]) -> Sample { from_first_starts(lettered(sizes), [Stage(sizes.size)]) }
 
 test "it takes two answers, and exactly half is enough" {
   (sizes, expected) = each(
@@ -63,4 +60,33 @@ test "a missing giant isn't listed if there's no error" {
   regions = ["North", "South"].map(name => region(name, [10, 1, 1]))
   sample = from_first_starts(regions, [Stage(1), Stage(3)])
   expect summary(estimated(sample, "missing 10 20", basis: :by_size)) == "360.00 ± none []"
+}
+
+test "a missing giant that's also a lone pick is listed once" {
+  units = lettered([50, 50, 40, 40, 40, 40], "AB")
+  expect picks(units, [Stage(3)]) == "A 1, B 1, C 1/4"
+  sample = from_first_starts(units, [Stage(3)])
+  expect factors(adjusted(sample, "90 110 missing", basis: :by_size)) == ["all 13/5"]
+  expect summary(estimated(sample, "90 110 missing", basis: :by_size)) == "520.00 ± 82.80 [C]"
+}
+
+test "only the answers in its own class count" {
+  (classes, expected_factors, expected) = each(
+    ("x x x x y y y", "x 3, y 3/2", "330.00 ± 30.00 [A]"),
+    ("all", "all 15/8", "318.75 ± 25.88 []"),
+  )
+
+  sample = census([40, 10, 10, 30, 30, 30, 30])
+  results = "missing 20 30 out missing 50 70"
+  expect factors(adjusted(sample, results, classes, :by_size)).join(", ") == expected_factors
+  expect summary(estimated(sample, results, classes, :by_size)) == expected
+}
+
+test "the size that counts is the one at the last stage, and not that of any parts below it" {
+  pupils = [Unit { name: "1", size: 7 }, Unit { name: "2", size: 1 }]
+  schools = lettered([30, 20, 10, 40]).map(school => Unit { ..school, parts: pupils })
+  expect picks(schools, [Stage(3)]) == "A 1, B 2/3, D 1"
+  sample = from_first_starts(schools, [Stage(3)])
+  expect factors(adjusted(sample, "missing 30 100", basis: :by_size)) == ["all 10/7"]
+  expect summary(estimated(sample, "missing 30 100", basis: :by_size)) == "207.14 ± 27.46 [B]"
 }

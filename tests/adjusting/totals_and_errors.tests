@@ -3,9 +3,9 @@
 import json
 import multistage { Basis, Estimate, Sample, Stage, Unit }
 import ../helpers/estimates { error_of, estimate_of, has_variance, is_close, summary }
-import ../helpers/responses { adjusted, estimated }
+import ../helpers/responses { adjusted, estimated, factors }
 import ../helpers/samples {
-  equal_sample, from_first_starts, group, lone_member, three_firms, three_schools,
+  equal_sample, from_first_starts, group, lone_member, numbered, three_firms, three_schools,
 }
 
 test "the variance has a part for the drawing and a part for the missing" {
@@ -136,4 +136,17 @@ test "an adjusted weight's float is only infinite if the weight is too large for
   expect is_close(near.adjusted_weight_float(), 1.5 * 2.0.powi(63 * 16))
   beyond = adjusted(unlikely_members(17, 1), "1 2 missing").respondents[0]
   expect beyond.adjusted_weight_float() == F64.infinity()
+}
+
+// The true total is 11,200.
+test "a marked firm that answers stands in for the missing, unless it has a class of its own" {
+  marked = Unit { name: "M", size: 10, stratum: "F", always_taken: true }
+  sample = from_first_starts(numbered("F", 60, 10) + [marked], [Stage(21)])
+  results = "{"missing ".repeat(4)} {"20 ".repeat(16)} 10000"
+  expect factors(adjusted(sample, results)) == ["all 61/49"]
+  expect summary(estimated(sample, results)) == "13644.08 ± 5736.22 []"
+
+  classes = "{"small ".repeat(20)} marked"
+  expect factors(adjusted(sample, results, classes)) == ["small 5/4", "marked 1"]
+  expect summary(estimated(sample, results, classes)) == "11200.00 ± 0.00 []"
 }

@@ -4,25 +4,7 @@ import json
 import multistage { Sample, Stage, Unit, draw }
 import ../helpers/estimates { estimate_of, has_variance, is_close }
 import ../helpers/responses { adjusted, estimated }
-import ../helpers/samples { from_first_starts }
-
-// Units that are named A, B, C and so on. `marked` has the letters of those that are always taken.
-fn lettered(sizes: [Int], marked: Str = "") -> List<Unit> {
-  List.filled_by(sizes.size, i => {
-    name = "ABCDE"[i..=i]
-    Unit { name, size: sizes[i], always_taken: marked.contains(name) }
-  })
-}
-
-// Units of one size that are named N1, N2 and so on, in a stratum that's named N.
-fn numbered(stratum: Str, count: Size, size: Int, always_taken: Bool = false) -> List<Unit> {
-  List.filled_by(count, i => Unit { name: "{stratum}{i + 1}", size, stratum, always_taken })
-}
-
-fn picks(units: [Unit], stages: [Stage]) -> Text {
-  records = from_first_starts(units, stages).records
-  records.map(record => "{record.path().join(" ")} {record.chance}").join(", ")
-}
+import ../helpers/samples { from_first_starts, lettered, numbered, picks }
 
 const firm_sizes = [10, 20, 5, 30, 40]
 

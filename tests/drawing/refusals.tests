@@ -1,7 +1,7 @@
 // A design with a fault has to be refused, wherever the fault is.
 
 import multistage { DesignError, Stage, Unit, draw, draw_with }
-import ../helpers/samples { group }
+import ../helpers/samples { from_first_starts, group }
 
 const stages: List<Stage> = [Stage(2), Stage(3), Stage(4, 2), Stage(2)]
 
@@ -84,4 +84,14 @@ test "a fault is refused whatever the seed, even in a group that's unlikely to b
 ) {
   schools = [group("Ash", 1_000_000, 5), group("Elm", 1, 0)]
   expect draw(schools, [Stage(1), Stage(1)], seed) fails :empty_list(["Elm"])
+}
+
+test "of several faults, a stage's is named first, then a list's in order, then those below it" {
+  var units: List<Unit> = [Unit { name: "A" }, Unit { name: "B", size: 0 }, Unit { name: "A" }]
+  expect from_first_starts(units, [Stage(1), Stage(0)]) fails :stage_below_one(2)
+  expect from_first_starts(units, [Stage(1), Stage(1)]) fails :size_below_one(["B"])
+  units[1].size = 1
+  expect from_first_starts(units, [Stage(1), Stage(1)]) fails :repeated_name(["A"])
+  units[2].name = "C"
+  expect from_first_starts(units, [Stage(1), Stage(1)]) fails :empty_list(["A"])
 }

@@ -4,7 +4,7 @@ import math
 import multistage { Sample, Stage, Unit, draw }
 import random
 import ../helpers/generated { random_sample }
-import ../helpers/samples { from_first_starts }
+import ../helpers/samples { from_first_starts, numbered }
 
 // Sixty small firms, two marked ones and two large ones. A name ends with its measurement.
 fn firms() -> List<Unit> {
@@ -129,4 +129,23 @@ test "at any depth, it says what the real estimate will borrow, and if it will h
   after = sample.estimate_total(_ => rng.normal())
   expect before.borrowed == after.borrowed
   expect (before.standard_error is none) == (after.standard_error is none)
+}
+
+// Counts the picks that have each stratum and chance.
+fn shares_of(sample: Sample) -> List<Text> {
+  kinds = sample.records.group_by(record => "{record.steps[0].stratum} at {record.chance}")
+  kinds.map((kind, records) => "{records.size} {kind}")
+}
+
+test "a certain giant wins places for its stratum's small units, unless it has one of its own" {
+  small = numbered("north", 100, 10) + numbered("south", 100, 10)
+  giant = Unit { name: "G", size: 50_000, stratum: "north" }
+  together = from_first_starts(small + [giant], [Stage(51)])
+  expect shares_of(together) == ["49 north at 49/100", "1 south at 1/100", "1 north at 1"]
+  expect together.records.last()?.name() == "G"
+  expect together.estimate_total(_ => 0.0).borrowed == [["south1"]]
+
+  apart = from_first_starts(small + [Unit { ..giant, stratum: "own" }], [Stage(51)])
+  expect shares_of(apart) == ["25 north at 1/4", "25 south at 1/4", "1 own at 1"]
+  expect apart.estimate_total(_ => 0.0).borrowed.is_empty()
 }

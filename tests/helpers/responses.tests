@@ -34,3 +34,7 @@ pub fn estimated(
   var left = results.words().filter_map(word => word.to_float()).reversed()
   adjusted(sample, results, classes, basis).estimate_total(_ => left.pop())
 }
+
+pub fn factors(adjustment: Adjustment) -> List<Text> {
+  adjustment.classes.map(class => "{class.name} {class.factor}")
+}

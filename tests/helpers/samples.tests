@@ -5,6 +5,19 @@ import multistage { Sample, Stage, Unit }
 // Units of size 1, which are named 0, 1 and so on.
 pub fn equal_units(count: Size) -> List<Unit> { List.filled_by(count, i => Unit { name: "{i}" }) }
 
+// Units that are named A, B, C and so on. `marked` has the letters of those that are always taken.
+pub fn lettered(sizes: [Int], marked: Str = "") -> List<Unit> {
+  List.filled_by(sizes.size, i => {
+    name = "ABCDEFG"[i..=i]
+    Unit { name, size: sizes[i], always_taken: marked.contains(name) }
+  })
+}
+
+// Units of one size that are named N1, N2 and so on, in a stratum that's named N.
+pub fn numbered(stratum: Str, count: Size, size: Int, always_taken: Bool = false) -> List<Unit> {
+  List.filled_by(count, i => Unit { name: "{stratum}{i + 1}", size, stratum, always_taken })
+}
+
 pub fn group(name: Str, size: Int, members: Size, stratum: Str = "") -> Unit {
   Unit { name, size, stratum, parts: equal_units(members) }
 }
@@ -41,9 +54,15 @@ pub fn from_first_starts(units: [Unit], stages: [Stage]) -> Sample {
   multistage.draw_with(units, stages, _ => 0)
 }
 
+// Shows each record's path and chance, from starts of 0.
+pub fn picks(units: [Unit], stages: [Stage]) -> Text {
+  records = from_first_starts(units, stages).records
+  records.map(record => "{record.path().join(" ")} {record.chance}").join(", ")
+}
+
 // Two of four are members 0 and 2, each with a chance of 1/2.
-pub fn equal_sample(picks: Int, units: Size) -> Sample {
-  from_first_starts(equal_units(units), [Stage(picks)])
+pub fn equal_sample(sample_size: Int, units: Size) -> Sample {
+  from_first_starts(equal_units(units), [Stage(sample_size)])
 }
 
 // Two pupils from each of schools A, B and D.

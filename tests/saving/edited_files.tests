@@ -109,3 +109,16 @@ test "spacing, escapes and the order of keys are no edit" (name: Text, stratum: 
   respelled = json.pretty(sorted).replace("Zoë", `\u005Ao\u00eb`).replace(`"1/2"`, `"1\/2"`)
   expect json.decode_strict<Sample>(respelled) == sample
 }
+
+test "accented text keeps its checksum, which a respelled chance meets and no other does" {
+  units = ["Zoë", "Åsa", "Léa", "Noé"].map(name => Unit { name, stratum: "Île" })
+  sample = from_first_starts(units, [Stage(2)])
+  expect sample.records.map(record => record.name()) == ["Zoë", "Léa"]
+
+  saved = json.encode(sample)
+  checksum = `,"checksum":"72a608954bd49fc8"`
+  expect saved.contains(checksum)
+  expect json.try_decode<Sample>(saved.replace("1/2", "2/4")) == sample
+  expect json.try_decode<Sample>(saved.replace("1/2", "2/5")) is none
+  expect json.try_decode<Sample>(saved.replace(checksum, each(`,"checksum":""`, ""))) is none
+}

@@ -30,6 +30,12 @@ test "README.md's draw repeats, even if a certain school is marked or a pupil is
   expect draw(schools, stages, 42) == sample
 }
 
+test "a negative seed keeps its sample of accented names" {
+  units = List.filled_by(100, i => Unit { name: "Zoë {i + 1}", size: i + 1, stratum: "Île" })
+  expect draw(units, [Stage(3)], -7).records.map(record => "{record.name()} {record.chance}")
+    == ["Zoë 44 66/2525", "Zoë 73 219/5050", "Zoë 93 279/5050"]
+}
+
 // README.md's way to repeat a draw from a version whose starts came from the seed alone.
 fn draw_as_before(units: [Unit], stages: [Stage], seed: Int) -> Sample {
   var rng = random.new(xxh.xxh64("multistage draw {seed}"))
