@@ -313,4 +313,4 @@ Each of these is a panic if it fails.
 - All of an adjustment's `estimate_total`, including which missing giants it lists, and that it's exactly the sample's own if everyone answered. It's compared with a slow model, cases worked by hand and the real spread of 300 surveys.
 - That a saved sample reads back as it was, in either form, that one is refused if it was edited, splits a group or disagrees about one, and that fractions are in lowest terms.
 - That a fraction reads back from JSON and from bytes, at lengths from 3 digits to over 100,000.
-- Size: test/large.stet draws from lists of a million members, which takes under a second for each. test/long_chances.stet times the reading of saved samples that have thousands of stages or digits. test/large_adjustments.stet adjusts 10,000 records whose weights all differ, and estimates from them, in under a second. That time grows with the square of the factor's length, to about 3 seconds for four stages whose sizes have 14 digits. From 200,000 records, it also lists the adjusted weights as floats, and saves the factor and reads it back, each in under a second.
+- Size: test/large_draws.stet draws from lists of a million members, which takes under a second for each. test/long_chances.stet times the reading of saved samples that have thousands of stages or digits. test/large_adjustments.stet adjusts 10,000 records whose weights all differ, and estimates from them, in under a second. That time grows with the square of the factor's length, to about 3 seconds for four stages whose sizes have 14 digits. From 200,000 records, it also lists the adjusted weights as floats, and saves the factor and reads it back, each in under a second.

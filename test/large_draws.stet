@@ -9,7 +9,7 @@ fn groups(count: Size, parts: [Unit]) -> List<Unit> {
 }
 
 // Measuring each first-stage unit by its size has to give the total size, whatever was picked.
-fn survey(title: Str, units: [Unit], stages: [Stage], records: Int, members_in_each: Int) {
+fn time_drawing(title: Str, units: [Unit], stages: [Stage], records: Int, members_in_each: Int) {
   started = Clock.monotonic()
   sample = multistage.draw(units, stages, 1)
   drawn = Clock.monotonic()
@@ -25,17 +25,17 @@ fn survey(title: Str, units: [Unit], stages: [Stage], records: Int, members_in_e
 
 fn main() {
   three_stages = groups(1000, groups(20, members(50)).map(school => Unit { ..school, size: 1 }))
-  survey("three stages", three_stages, [Stage(500), Stage(10), Stage(20)], 100_000, 1000)
+  time_drawing("three stages", three_stages, [Stage(500), Stage(10), Stage(20)], 100_000, 1000)
 
   var many_strata =
     List.filled_by(1_000_000, i => Unit { name: "{i}", size: 1 + i % 17, stratum: "{i % 50_000}" })
-  survey("many strata", many_strata, [Stage(200_000)], 200_000, 1)
+  time_drawing("many strata", many_strata, [Stage(200_000)], 200_000, 1)
 
   // Each pass makes more of these certain.
   skewed = List.filled_by(1_000_000, i => Unit { name: "{i}", size: 1 << (i % 44) })
-  survey("skewed sizes", skewed, [Stage(900_000)], 900_000, 1)
+  time_drawing("skewed sizes", skewed, [Stage(900_000)], 900_000, 1)
 
   // Each stratum has at most seven marks, and needs one more place than that.
   for i, edit unit in many_strata { unit.always_taken = i % 3 == 0 }
-  survey("many marks", many_strata, [Stage(400_000)], 400_000, 1)
+  time_drawing("many marks", many_strata, [Stage(400_000)], 400_000, 1)
 }
