@@ -3,9 +3,9 @@
 pub module
 
 import ./src/adjustment
+import ./src/case
 import ./src/design { is_sound }
 import ./src/estimate
-import ./src/factor
 import ./src/fraction
 import ./src/record
 import ./src/rules { is_real_route, is_whole_draw }
@@ -21,8 +21,8 @@ pub type Step = record.Step
 pub type Fraction = fraction.Fraction
 pub type Estimate = estimate.Estimate
 pub type EstimateError = estimate.EstimateError
-pub type Outcome = factor.Outcome
-pub type Basis = factor.Basis
+pub type Outcome = case.Outcome
+pub type Basis = case.Basis
 pub type Response = adjustment.Response
 pub type Adjustment = adjustment.Adjustment
 pub type Respondent = adjustment.Respondent

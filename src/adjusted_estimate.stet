@@ -4,8 +4,8 @@
 // factor f.
 
 import math
+import ./case { Basis, Case }
 import ./estimate { Estimate, EstimateError }
-import ./factor { Basis, Case }
 import ./fraction { Fraction }
 import ./giants
 import ./record { Record }
@@ -29,7 +29,7 @@ pub fn total(
   for case in cases {
     y = if case.outcome == :answered { estimate.measurement_of(case.record, measure) } else { 0.0 }
     w = case.record.weight().to_float()
-    rows.push(Row { case, w, x: F64(factor.size_of(case.record, basis)), y })
+    rows.push(Row { case, w, x: F64(case.size(basis)), y })
   }
 
   var fits = Map<Str, Fit>()

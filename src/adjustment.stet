@@ -1,8 +1,9 @@
 // Passes the weight of those who didn't answer on to those in their class who did.
 
 import ./adjusted_estimate
+import ./case { Basis, Case, Outcome }
 import ./estimate { Estimate, EstimateError }
-import ./factor { Basis, Case, Outcome, keeps_weight }
+import ./factor { keeps_weight }
 import ./fraction { Fraction }
 import ./record { Record }
 

@@ -1,28 +1,10 @@
 // Works out exactly how much of its class each record that answered has to stand for.
 
 import big { Nat }
+import ./case { Basis, Case, Outcome }
 import ./fraction { Fraction }
-import ./record { Record }
 
 part proofs/factor
-
-// A record is missing if it should have answered, and out of scope if it doesn't belong in the
-// survey, like a firm that has closed.
-pub type Outcome = answered | missing | out_of_scope
-
-// Whether every member counts the same in an adjustment, or as much as its own size.
-pub type Basis = by_count | by_size
-
-// A record, and what became of it in the fieldwork.
-pub data Case { record: Record, outcome: Outcome, class: Text }
-
-// Returns how much a member counts for, which the formulas call x.
-pub fn size_of(record: Record, basis: Basis) -> Int {
-  match basis {
-    :by_count => 1
-    :by_size => record.steps[record.steps.size - 1].size
-  }
-}
 
 // Whether the weight times x of those who answered, multiplied by this factor, is exactly that of
 // the answered and missing. The factor can't be below 1, and has to be 1 if nobody is missing.
@@ -49,6 +31,7 @@ pub spec fn sum_denominator(cases: [Case]) -> Int {
   sum_denominator(cases[..cases.size - 1]) * last.record.chance.numerator.value()
 }
 
+// This doesn't call `Case.weighted_size`, since it's what that code is checked against.
 pub spec fn term_numerator(case: Case, outcome: Outcome, basis: Basis) -> Int {
   if case.outcome != outcome { return 0 }
   steps = case.record.steps
@@ -91,12 +74,11 @@ fn add_up(cases: [Case], basis: Basis) -> Sums {
 }
 
 fn sums_of(case: Case, basis: Basis) -> Sums {
-  weight = case.record.weight()
-  amount = weight.numerator.mul(Nat.from_u64(u64(size_of(case.record, basis))))
+  amount = case.weighted_size(basis)
   Sums {
-    answered: if case.outcome == :answered { amount } else { Nat.zero() },
-    missing: if case.outcome == :missing { amount } else { Nat.zero() },
-    denominator: weight.denominator,
+    answered: if case.outcome == :answered { amount.numerator } else { Nat.zero() },
+    missing: if case.outcome == :missing { amount.numerator } else { Nat.zero() },
+    denominator: amount.denominator,
   }
 }
 

@@ -96,3 +96,13 @@ fn divide_exactly(number: Nat, divisor: Nat) -> Nat {
   if not division.remainder.is_zero() { panic("a common divisor leaves no remainder") }
   division.quotient
 }
+
+// A fraction that may not be in lowest terms. Reducing is slow, and an amount that's only added up
+// or compared doesn't need it.
+pub data Ratio { numerator: Nat, denominator: Nat }
+
+pub fn Ratio.half(self) -> Ratio { Ratio { ..self, denominator: @denominator.shl(1) } }
+
+pub fn Ratio.is_below(self, other: Ratio) -> Bool {
+  @numerator.mul(other.denominator).compare(other.numerator.mul(@denominator)) < 0
+}

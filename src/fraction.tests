@@ -40,3 +40,14 @@ test "a fraction reads back from its text" (a: Part, b: Part) {
 }
 
 expect Fraction.read(each("", "0", "0/2", "1/0", "1/", "/2", "-1/2", "1/2/3", "0.5")) is none
+
+fn ratio(numerator: Part, denominator: Part) -> Ratio {
+  Ratio { numerator: Nat.from_u64(u64(numerator)), denominator: Nat.from_u64(u64(denominator)) }
+}
+
+test "ratios are compared by their values" (a: Part, b: Part, c: Part, d: Part) {
+  expect ratio(a, b).is_below(ratio(c, d)) == (a * d < c * b)
+  expect ratio(a, b).is_below(ratio(c, d).half()) == (2 * a * d < c * b)
+}
+
+expect not ratio(1, 2).is_below(ratio(2, 4)) and not ratio(2, 4).is_below(ratio(1, 2))

@@ -2,8 +2,8 @@
 // two who answered in its class have at least half its weight times size, so that the answers can't
 // show how far off its stand-in may be.
 
-import ./factor { Case }
-import ./fraction { Fraction }
+import ./case { Case }
+import ./fraction { Ratio }
 import ./record { Record }
 
 // Returns the paths in `borrowed` and those of the missing giants, each once. Like `borrowed`,
@@ -17,7 +17,7 @@ pub fn added_to(borrowed: [List<Text>], cases: [Case]) -> List<List<Text>> {
       next += 1
     }
 
-    if case.outcome == :missing and is_giant(case.record, largest[case.class]) {
+    if case.outcome == :missing and is_giant(case, largest[case.class]) {
       path = case.record.path()
       if paths.last() != path { paths.push(path) }
     }
@@ -28,16 +28,16 @@ pub fn added_to(borrowed: [List<Text>], cases: [Case]) -> List<List<Text>> {
 
 // Returns the two largest values of weight times size among those who answered, for each class that
 // has someone missing.
-fn two_largest_answers(cases: [Case]) -> Map<Str, List<Fraction>> {
-  var largest = Map<Str, List<Fraction>>()
+fn two_largest_answers(cases: [Case]) -> Map<Str, List<Ratio>> {
+  var largest = Map<Str, List<Ratio>>()
   for case in cases {
     if case.outcome == :missing { largest[case.class] = [] }
   }
 
   for case in cases {
     if case.outcome == :answered and edit largest.get(case.class) is some(amounts) {
-      amounts.push(weight_times_size(case.record))
-      amounts.sort_with((a, b) => is_below(b, a))
+      amounts.push(case.weighted_size(:by_size))
+      amounts.sort_with((a, b) => b.is_below(a))
       amounts.truncate(2)
     }
   }
@@ -45,17 +45,9 @@ fn two_largest_answers(cases: [Case]) -> Map<Str, List<Fraction>> {
   largest
 }
 
-fn is_giant(record: Record, largest_answers: [Fraction]) -> Bool {
-  half = weight_times_size(record).times(Fraction(1, 2))
-  largest_answers.count(amount => not is_below(amount, half)) < 2
-}
-
-fn weight_times_size(record: Record) -> Fraction {
-  record.weight().times(Fraction(factor.size_of(record, :by_size), 1))
-}
-
-fn is_below(a: Fraction, b: Fraction) -> Bool {
-  a.numerator.mul(b.denominator).compare(b.numerator.mul(a.denominator)) < 0
+fn is_giant(case: Case, largest_answers: [Ratio]) -> Bool {
+  half = case.weighted_size(:by_size).half()
+  largest_answers.count(amount => not amount.is_below(half)) < 2
 }
 
 // Whether this is the path of the record, or of a group above it.

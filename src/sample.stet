@@ -3,9 +3,9 @@
 import format
 import json { Json }
 import ./adjustment { Adjustment, AdjustmentError, Response }
+import ./case { Basis }
 import ./design { DesignError, Stage, Unit, has_sound_lists, is_sound }
 import ./estimate { Estimate, EstimateError }
-import ./factor { Basis }
 import ./record { Record, Step, names }
 import ./rules { are_from_picks, has_step, is_real_route, is_real_step, is_whole_draw, through }
 import ./saved { Saved }
