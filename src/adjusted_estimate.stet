@@ -8,7 +8,7 @@ import ./case { Basis, Case }
 import ./estimate { Estimate, EstimateError }
 import ./fraction { Fraction }
 import ./giants
-import ./record { Record }
+import ./record { Place, Record }
 import ./variance { Weighted }
 
 // `y` is 0 unless the record answered.
@@ -59,12 +59,8 @@ pub fn total(
     filled.push(Weighted { steps: row.case.record.steps, value: measurement * row.w })
   }
 
-  var adjusted = estimate.with_error(math.exact_sum(terms), filled, gap_error)
-  if basis == :by_size and adjusted.standard_error is not none {
-    adjusted.borrowed = giants.added_to(adjusted.borrowed, cases)
-  }
-
-  adjusted
+  missing_giants: List<Place> = if basis == :by_size { giants.missing_from(cases) } else { [] }
+  estimate.with_error(math.exact_sum(terms), filled, gap_error, missing_giants)
 }
 
 fn Fit.new(answers: [Row], exact: Fraction) -> Fit {

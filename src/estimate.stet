@@ -2,7 +2,7 @@
 
 import math
 import ./design { describe }
-import ./record { Record }
+import ./record { Place, Record }
 import ./variance { Weighted }
 
 pub data Estimate {
@@ -49,12 +49,25 @@ pub fn measurement_of(record: Record, measure: fn(Record) -> F64?) -> F64 fails 
   measurement
 }
 
-// The total's variance is that of drawing these records, plus the square of `other_error`.
-pub fn with_error(total: F64, weighted: [Weighted], other_error: F64 = 0.0) -> Estimate
-    fails EstimateError {
+// The total's variance is that of drawing these records, plus the square of `other_error`. If it
+// has one, `other_borrowers` are listed along with the units that borrowed for the drawing.
+pub fn with_error(
+  total: F64,
+  weighted: [Weighted],
+  other_error: F64 = 0.0,
+  other_borrowers: [Place] = [],
+) -> Estimate fails EstimateError {
   if not total.is_finite() { fail :too_large }
   drawing = variance.standard_error(weighted) else return Estimate { total, standard_error: none }
   error = drawing.value.hypot(other_error)
   if not (error * error).is_finite() { fail :too_large }
-  Estimate { total, standard_error: error, borrowed: drawing.borrowed }
+  borrowed = paths_of(drawing.borrowed + other_borrowers, weighted)
+  Estimate { total, standard_error: error, borrowed }
+}
+
+// Returns each place's path once, in the hierarchy's order.
+fn paths_of(take places: List<Place>, records: [Weighted]) -> List<List<Text>> {
+  places.sort()
+  places.dedup()
+  places.map(place => records[place.record].steps[..=place.depth].map(step => step.name))
 }

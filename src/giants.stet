@@ -4,26 +4,18 @@
 
 import ./case { Case }
 import ./fraction { Ratio }
-import ./record { Record }
+import ./record { Place }
 
-// Returns the paths in `borrowed` and those of the missing giants, each once. Like `borrowed`,
-// they're in the hierarchy's order, with a group before its parts.
-pub fn added_to(borrowed: [List<Text>], cases: [Case]) -> List<List<Text>> {
+pub fn missing_from(cases: [Case]) -> List<Place> {
   largest = two_largest_answers(cases)
-  var paths = List<List<Text>>(), next = 0
-  for case in cases {
-    while borrowed.get(next) is some(path) and leads_to(path, case.record) {
-      paths.push(path)
-      next += 1
-    }
-
+  var giants = List<Place>()
+  for i, case in cases {
     if case.outcome == :missing and is_giant(case, largest[case.class]) {
-      path = case.record.path()
-      if paths.last() != path { paths.push(path) }
+      giants.push(Place { record: i, depth: case.record.steps.size - 1 })
     }
   }
 
-  paths
+  giants
 }
 
 // Returns the two largest values of weight times size among those who answered, for each class that
@@ -49,6 +41,3 @@ fn is_giant(case: Case, largest_answers: [Ratio]) -> Bool {
   half = case.weighted_size(:by_size).half()
   largest_answers.count(amount => not amount.is_below(half)) < 2
 }
-
-// Whether this is the path of the record, or of a group above it.
-fn leads_to(path: [Text], record: Record) -> Bool { record.path()[..path.size] == path }

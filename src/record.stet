@@ -60,3 +60,9 @@ pub fn Record.path(self) -> List<Text> {
 }
 
 pub spec fn names(steps: [Step]) -> [Text] { steps.map(step => step.name) }
+
+// A group or a member in a list of records, known by the position of its first record and of its
+// step in that record. Places sort into the hierarchy's order, with a group before its parts.
+pub data Place { record: Int, depth: Int }
+
+pub Place is Ordered

@@ -4,20 +4,21 @@
 // list as if it were in random order, and uses Deville's approximation or Brewer's.
 
 import math
-import ./record { Step }
+import ./record { Place, Step }
 
 // A record's steps, and its measurement times its weight.
 pub data Weighted { steps: [Step], value: F64 }
 
-// `borrowed` has the path of each unit whose borrowed variance counts in the value.
-pub data StandardError { value: F64, borrowed: List<List<Text>> }
+// The standard error of a total, and each unit whose borrowed variance counts in it.
+pub data StandardError { value: F64, borrowed: List<Place> }
 
-// Here it has the steps down to each, which are cheaper to pass up the stages.
-type Variance { value: F64 = 0.0, borrowed: List<[Step]> = [] }
+// The variance of the total from one list, and each unit in or below that list whose borrowed
+// variance counts in it.
+type Variance { value: F64 = 0.0, borrowed: List<Place> = [] }
 
-// A chosen unit, with the steps down to it, the total of its records' values, and the variance that
-// the later stages add to that total, if they can tell.
-type Subtotal { route: [Step], total: F64, within: Variance? }
+// A chosen unit, with the total of its records' values, and the variance that the later stages add
+// to that total, if they can tell.
+type Subtotal { place: Place, step: read Step, total: F64, within: Variance? }
 
 // Returns the standard error of the records' total, or none if it can't be told.
 pub fn standard_error(records: [Weighted]) -> StandardError? {
@@ -25,20 +26,26 @@ pub fn standard_error(records: [Weighted]) -> StandardError? {
   largest = records.max_by(record => record.value.abs()) else panic("a sample has a record")
   power = max(0, -largest.value.frexp().1)
   scaled = records.map(record => Weighted { ..record, value: record.value.ldexp(power) })
-  variance = try of_list(scaled, 0)
-  borrowed = variance.borrowed.map(steps => steps.map(step => step.name))
-  StandardError { value: variance.value.sqrt().ldexp(-power), borrowed }
+  variance = try of_list(scaled, Place { record: 0, depth: 0 })
+  StandardError { value: variance.value.sqrt().ldexp(-power), borrowed: variance.borrowed }
 }
 
-// Returns the variance of the total of the records from a list that's `depth` stages down, or none
-// if it can't be told.
-fn of_list(records: [Weighted], depth: Int) -> Variance? {
+// Returns the variance of the total of the records from one list, whose first pick is at `first`,
+// or none if it can't be told.
+fn of_list(records: [Weighted], first: Place) -> Variance? {
+  depth = first.depth
   if depth == records[0].steps.size { return Variance {} }
-  units = records.chunks_by(record => record.steps[depth].name[..]).map(run => Subtotal {
-    route: run[0].steps[..=depth],
-    total: math.sum_of(run, record => record.value),
-    // allow(may-not-terminate): each call goes a step further down every record.
-    within: of_list(run, depth + 1),
+  var next = first
+  units = records.chunks_by(record => record.steps[depth].name[..]).map(run => {
+    place = next
+    next.record += run.size
+    Subtotal {
+      place,
+      step: run[0].steps[depth],
+      total: math.sum_of(run, record => record.value),
+      // allow(may-not-terminate): each call goes a step further down every record.
+      within: of_list(run, Place { ..place, depth: depth + 1 }),
+    }
   })
 
   of_units(units)
@@ -47,7 +54,7 @@ fn of_list(records: [Weighted], depth: Int) -> Variance? {
 // A lone pick borrows its variance, and so does a certain group whose own sample gives none.
 fn of_units(take units: List<Subtotal>) -> Variance? {
   var variance = Variance {}, lone_strata = Set<Str>()
-  kinds = units.group_by(unit => (unit.step().stratum[..], unit.is_certain()))
+  kinds = units.group_by(unit => (unit.step.stratum[..], unit.is_certain()))
   for (stratum, is_certain), peers in kinds {
     if is_certain { continue }
     if peers.size == 1 { lone_strata.add(stratum) } else { variance.value += of_stratum(peers) }
@@ -57,9 +64,9 @@ fn of_units(take units: List<Subtotal>) -> Variance? {
   for unit in units {
     if unit.is_certain() and unit.within is some(within) {
       variance.value += within.value
-    } else if unit.is_certain() or lone_strata.has(unit.step().stratum) {
+    } else if unit.is_certain() or lone_strata.has(unit.step.stratum) {
       variance.value += contribution(unit, (try pooled) * unit.size_represented().powi(2))
-      variance.borrowed.push(unit.route)
+      variance.borrowed.push(unit.place)
     }
 
     if unit.within is some(within) { variance.borrowed.extend(within.borrowed) }
@@ -73,7 +80,7 @@ fn of_stratum(peers: [Subtotal]) -> F64 {
   var later_stages = 0.0
   for unit in peers {
     within = unit.within else return brewer(peers)
-    later_stages += unit.step().chance.to_float() * within.value
+    later_stages += unit.step.chance.to_float() * within.value
   }
 
   deville(peers) + later_stages
@@ -103,7 +110,7 @@ fn deville(peers: [Subtotal]) -> F64 {
 // This subtracts before it rounds, since a chance near 1 rounds to 1. A result that's too small for
 // a float, which only a hand-written file can give, is rounded up so that it can be divided by.
 fn Subtotal.chance_left_out(self) -> F64 {
-  chance = @step().chance
+  chance = @step.chance
   whole = chance.denominator.to_integer()
   rest = whole.sub(chance.numerator.to_integer()).divide_to_float(whole)
     else panic("a chance is at most 1")
@@ -129,17 +136,15 @@ fn variance_per_size(units: [Subtotal]) -> F64? {
   math.sum_of(ratios, ratio => (ratio - mean).powi(2)) / F64(ratios.size - 1)
 }
 
-fn Subtotal.size_represented(self) -> F64 { F64(@step().size) / @step().chance.to_float() }
+fn Subtotal.size_represented(self) -> F64 { F64(@step.size) / @step.chance.to_float() }
 
-fn Subtotal.step(self) -> read Step { @route[@route.size - 1] }
-
-fn Subtotal.is_certain(self) -> Bool { @step().chance.is_one() }
+fn Subtotal.is_certain(self) -> Bool { @step.chance.is_one() }
 
 // `spread` is what the unit would add to the variance if units were drawn with replacement. It
 // already covers the later stages, so it stands alone where they can't tell. Otherwise it counts
 // for less the likelier the unit was.
 fn contribution(unit: Subtotal, spread: F64) -> F64 {
   within = unit.within else return spread
-  chance = unit.step().chance.to_float()
+  chance = unit.step.chance.to_float()
   (1.0 - chance) * spread + chance * within.value
 }
