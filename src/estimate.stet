@@ -3,7 +3,7 @@
 import math
 import ./design { describe }
 import ./record { Place, Record }
-import ./variance { Weighted }
+import ./variance { StandardError, Weighted }
 
 pub data Estimate {
   total: F64,
@@ -39,7 +39,8 @@ pub fn total(records: [Record], measure: fn(Record) -> F64?) -> Estimate fails E
     weighted.push(Weighted { steps: record.steps, value })
   }
 
-  with_error(math.exact_sum(weighted.map(record => record.value)), weighted)
+  sum = math.exact_sum(weighted.map(record => record.value))
+  with_error(sum, variance.standard_error(weighted), weighted)
 }
 
 pub fn measurement_of(record: Record, measure: fn(Record) -> F64?) -> F64 fails EstimateError {
@@ -49,20 +50,13 @@ pub fn measurement_of(record: Record, measure: fn(Record) -> F64?) -> F64 fails 
   measurement
 }
 
-// The total's variance is that of drawing these records, plus the square of `other_error`. If it
-// has one, `other_borrowers` are listed along with the units that borrowed for the drawing.
-pub fn with_error(
-  total: F64,
-  weighted: [Weighted],
-  other_error: F64 = 0.0,
-  other_borrowers: [Place] = [],
-) -> Estimate fails EstimateError {
+// The error's borrowers are places in `records`. They may be in any order, and may repeat.
+pub fn with_error(total: F64, error: StandardError?, records: [Weighted]) -> Estimate
+    fails EstimateError {
   if not total.is_finite() { fail :too_large }
-  drawing = variance.standard_error(weighted) else return Estimate { total, standard_error: none }
-  error = drawing.value.hypot(other_error)
-  if not (error * error).is_finite() { fail :too_large }
-  borrowed = paths_of(drawing.borrowed + other_borrowers, weighted)
-  Estimate { total, standard_error: error, borrowed }
+  known = error else return Estimate { total, standard_error: none }
+  if not (known.value * known.value).is_finite() { fail :too_large }
+  Estimate { total, standard_error: known.value, borrowed: paths_of(known.borrowed, records) }
 }
 
 // Returns each place's path once, in the hierarchy's order.

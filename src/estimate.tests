@@ -9,6 +9,8 @@ test "with no other error, the drawing's error keeps every digit at every scale"
       Weighted { steps: steps[1..], value: F64(power).sin().ldexp(power) },
     ]
 
-    expect with_error(0.0, weighted).standard_error == variance.standard_error(weighted)?.value
+    drawing = variance.standard_error(weighted) else panic("there are two picks")
+    both = drawing.plus(StandardError { value: 0.0, borrowed: [] })
+    expect with_error(0.0, both, weighted).standard_error == drawing.value
   }
 }

@@ -12,6 +12,11 @@ pub data Weighted { steps: [Step], value: F64 }
 // The standard error of a total, and each unit whose borrowed variance counts in it.
 pub data StandardError { value: F64, borrowed: List<Place> }
 
+// Adds the variances of two errors.
+pub fn StandardError.plus(self, other: StandardError) -> StandardError {
+  StandardError { value: @value.hypot(other.value), borrowed: @borrowed + other.borrowed }
+}
+
 // The variance of the total from one list, and each unit in or below that list whose borrowed
 // variance counts in it.
 type Variance { value: F64 = 0.0, borrowed: List<Place> = [] }
