@@ -14,16 +14,17 @@ pub data Response { outcome: Outcome, class: Text = "" }
 // A class's factor, and how many of its records had each outcome.
 pub data Class { name: Text, factor: Fraction, answered: Int, missing: Int, out_of_scope: Int }
 
-// A record that answered, with the chance, weight and steps that it was drawn with. A factor can
-// have many thousands of digits, so a class's respondents share one copy, and it's only turned into
-// a float once.
-pub type Respondent {
-  pub readonly record: Record,
-  pub readonly class: Text,
-  factor: Frozen<Fraction>,
-  float_factor: F64,
+// A factor can have many thousands of digits, so a class's respondents share one copy, and it's
+// only turned into a float once.
+data SharedFactor { exact: Frozen<Fraction>, float: F64 }
+
+fn SharedFactor.new(exact: Fraction) -> SharedFactor {
+  SharedFactor { exact: Frozen.of(exact), float: exact.to_float() }
 }
-  claim @factor.numerator.value() >= @factor.denominator.value()
+
+// A record that answered, with the chance, weight and steps that it was drawn with.
+pub type Respondent { pub readonly record: Record, pub readonly class: Text, factor: SharedFactor }
+  claim @factor.exact.numerator.value() >= @factor.exact.denominator.value()
 
 pub Respondent is Equal
 
@@ -33,19 +34,19 @@ pub fn Respondent.adjusted_weight(self) -> Fraction {
   spec numerator = @record.chance.denominator.value()
   spec denominator = @record.chance.numerator.value()
   claim result.has_value(
-    numerator * @factor.numerator.value(),
-    denominator * @factor.denominator.value(),
+    numerator * @factor.exact.numerator.value(),
+    denominator * @factor.exact.denominator.value(),
   )
 
   // Adjusting never lowers a weight.
   claim result.numerator.value() * denominator >= numerator * result.denominator.value()
 
-  @record.weight().times(@factor.value)
+  @record.weight().times(@factor.exact.value)
 }
 
 // Returns the adjusted weight to within one part in 10^12, or infinity if it's too large for a
 // float. This is quick however long the factor is.
-pub fn Respondent.adjusted_weight_float(self) -> F64 { @record.weight().to_float() * @float_factor }
+pub fn Respondent.adjusted_weight_float(self) -> F64 { @record.weight().to_float() * @factor.float }
 
 // The respondents are in the sample's order, and the classes in the order of their first records.
 pub type Adjustment {
@@ -89,7 +90,7 @@ spec fn are_respondents_of(respondents: [Respondent], cases: [Case], classes: [C
     respondent.record == answered[i].record
       and respondent.class == answered[i].class
       and any class in classes {
-        class.name == respondent.class and class.factor == respondent.factor.value
+        class.name == respondent.class and class.factor == respondent.factor.exact.value
       }
   }
 }
@@ -187,12 +188,10 @@ fn respondents_of(cases: [Case], classes: [Class]) -> List<Respondent> {
 
   claim are_respondents_of(result, cases, classes)
 
-  factors = Map.of(classes, class => (class.name, Frozen.of(class.factor)))
-  floats = Map.of(classes, class => (class.name, class.factor.to_float()))
+  factors = Map.of(classes, class => (class.name, SharedFactor(class.factor)))
   cases.filter(case => case.outcome == :answered).map(case => Respondent {
     record: case.record,
     class: case.class,
     factor: factors.get(case.class) else panic("every class is listed"),
-    float_factor: floats[case.class],
   })
 }
