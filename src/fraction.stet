@@ -60,6 +60,9 @@ pub fn Fraction.times(self, other: Fraction) -> Fraction {
   }
 }
 
+// Both ways of multiplying give the same fraction, so this limit only affects the speed, and
+// needn't be precise. Reducing once is the quicker way for the smallest fractions, and it still
+// takes only a few microseconds at 256 bits, which holds the chance of any four stages.
 fn Fraction.is_short(self) -> Bool {
   max(@numerator.bit_length(), @denominator.bit_length()) <= 256
 }

@@ -53,31 +53,60 @@ fn of_list(records: [Weighted], first: Place) -> Variance? {
     }
   })
 
-  of_units(units)
+  if units.size == 1 { of_only_pick(units[0]) } else { of_picks(units) }
 }
 
-// A lone pick borrows its variance, and so does a certain group whose own sample gives none.
-fn of_units(take units: List<Subtotal>) -> Variance? {
+// A list's only pick has nothing to be compared with, and nothing to borrow from. So unless it was
+// certain, the list gives no error.
+fn of_only_pick(unit: Subtotal) -> Variance? {
+  if unit.is_certain() { unit.within } else { none }
+}
+
+// Returns the variance from a list that has two or more picks. The order of these additions decides
+// an error's last digits.
+fn of_picks(units: [Subtotal]) -> Variance {
   var variance = Variance {}, lone_strata = Set<Str>()
-  kinds = units.group_by(unit => (unit.step.stratum[..], unit.is_certain()))
-  for (stratum, is_certain), peers in kinds {
-    if is_certain { continue }
+  for stratum, peers in uncertain_by_stratum(units) {
     if peers.size == 1 { lone_strata.add(stratum) } else { variance.value += of_stratum(peers) }
   }
 
   pooled = variance_per_size(units)
   for unit in units {
-    if unit.is_certain() and unit.within is some(within) {
-      variance.value += within.value
-    } else if unit.is_certain() or lone_strata.has(unit.step.stratum) {
-      variance.value += contribution(unit, (try pooled) * unit.size_represented().powi(2))
-      variance.borrowed.push(unit.place)
+    match unit.source(lone_strata) {
+      :peers => {}
+      :own_sample(value) => variance.value += value
+      :borrowed => {
+        variance.value += contribution(unit, pooled * unit.size_represented().powi(2))
+        variance.borrowed.push(unit.place)
+      }
     }
 
     if unit.within is some(within) { variance.borrowed.extend(within.borrowed) }
   }
 
   variance
+}
+
+// Returns each stratum's uncertain picks, which are each other's peers.
+fn uncertain_by_stratum(units: [Subtotal]) -> Map<Str, List<Subtotal>> {
+  var strata = Map<Str, List<Subtotal>>()
+  for unit in units {
+    if not unit.is_certain() { strata.get_or_insert(unit.step.stratum, []).push(unit) }
+  }
+
+  strata
+}
+
+// Where a pick's part of the variance comes from. With peers, it's counted in its stratum's.
+type Source = peers | own_sample(F64) | borrowed
+
+// A lone pick has to borrow, and so does a certain group whose own sample gives no error.
+fn Subtotal.source(self, lone_strata: Set<Str>) -> Source {
+  if @is_certain() {
+    if @within is some(within) { :own_sample(within.value) } else { :borrowed }
+  } else {
+    if lone_strata.has(@step.stratum) { :borrowed } else { :peers }
+  }
 }
 
 // Returns the variance that a stratum's uncertain picks add, if there are two or more.
@@ -134,8 +163,9 @@ fn brewer(peers: [Subtotal]) -> F64 {
 
 // A unit that has no peers in its stratum is taken to vary as much, for its size, as all the chosen
 // units in its list do. For equal strata with one unit each, that's the collapsed strata estimate.
-fn variance_per_size(units: [Subtotal]) -> F64? {
-  if units.size == 1 { return none }
+fn variance_per_size(units: [Subtotal]) -> F64 {
+  require units.size >= 2
+
   ratios = units.map(unit => unit.total / unit.size_represented())
   mean = math.sum(ratios) / F64(ratios.size)
   math.sum_of(ratios, ratio => (ratio - mean).powi(2)) / F64(ratios.size - 1)
@@ -148,6 +178,10 @@ fn Subtotal.is_certain(self) -> Bool { @step.chance.is_one() }
 // `spread` is what the unit would add to the variance if units were drawn with replacement. It
 // already covers the later stages, so it stands alone where they can't tell. Otherwise it counts
 // for less the likelier the unit was.
+//
+// Unlike `chance_left_out`, this rounds the chance before it subtracts. That would ruin `deville`,
+// which divides by such differences, but here it only loses about 10^-16 of the spread. Subtracting
+// first would change the digits of errors that users already have.
 fn contribution(unit: Subtotal, spread: F64) -> F64 {
   within = unit.within else return spread
   chance = unit.step.chance.to_float()

@@ -3,7 +3,7 @@
 import multistage { Estimate, Stage, Unit, draw }
 import ../helpers/estimates { estimate_of, is_close }
 import ../helpers/generated { TinySurvey }
-import ../helpers/samples { from_first_starts, group }
+import ../helpers/samples { from_first_starts, group, lettered, picks }
 
 fn borrowers(estimate: Estimate) -> List<Text> { estimate.borrowed.map(path => path.join("/")) }
 
@@ -79,4 +79,12 @@ test "a first-stage unit is listed just when the variance isn't the sum of its p
   }
 
   expect whole.borrowed.any(path => path.size == 1) != is_close(sum, error * error)
+}
+
+// Subtracting its chance from 1 before rounding would give it an error above 0.
+test "a lone pick whose chance rounds to 1 borrows a variance of 0, and is still listed" {
+  units = lettered([1, 10.pow(18), 1], "A")
+  expect picks(units, [Stage(2)]) == "A 1, B 1000000000000000000/1000000000000000001"
+  estimate = estimate_of(from_first_starts(units, [Stage(2)]), [1.0, 5.0])
+  expect estimate == Estimate { total: 6.0, standard_error: 0.0, borrowed: [["B"]] }
 }
