@@ -18,6 +18,10 @@ type Row { case: read Case, w: F64, x: F64, y: F64 }
 // m, is their sum of w y over their sum of w x.
 type Fit { factor: F64, excess: F64, mean: F64, answers: F64 }
 
+// What one record adds to the total and to the two parts of its error. The drawing's variance is
+// that of the whole sample with its gaps filled in, and `filled` is the record as it counts there.
+type Part { term: F64, filled: Weighted, gap_error: F64? = none }
+
 // `factors` has the factor of each class that has someone missing.
 pub fn total(
   cases: [Case],
@@ -27,14 +31,14 @@ pub fn total(
 ) -> Estimate fails EstimateError {
   rows = rows_of(cases, basis, measure)
   fits = fits_of(rows, factors)
-  total = math.exact_sum(rows.map(row => row.y * row.adjusted_weight(fits)))
-  filled = rows.map(row => row.filled_in(fits))
+  parts = rows.map(row => part_of(row, fits))
+  filled = parts.map(part => part.filled)
   error = variance.standard_error(filled).map(drawing => drawing.plus(StandardError {
-    value: error_of_gaps(rows, fits),
+    value: error_of_gaps(parts),
     borrowed: if basis == :by_size { giants.missing_from(cases) } else { [] },
   }))
 
-  estimate.with_error(total, error, filled)
+  estimate.with_error(math.exact_sum(parts.map(part => part.term)), error, filled)
 }
 
 fn rows_of(cases: [Case], basis: Basis, measure: fn(Record) -> F64?) -> List<Row>
@@ -46,29 +50,43 @@ fn rows_of(cases: [Case], basis: Basis, measure: fn(Record) -> F64?) -> List<Row
 }
 
 fn fits_of(rows: [Row], factors: Map<Text, Fraction>) -> Map<Text, Fit> {
-  answers = rows.filter(row => row.has_answered()).group_by(row => row.case.class[..])
-  Map.of_pairs(factors.map((class, exact) => (copy class, Fit(answers[class], exact))))
+  var answers = Map.of(factors.keys(), class => (class, List<Row>()))
+  for row in rows {
+    if row.case.outcome == :answered and edit answers.get(row.case.class) is some(peers) {
+      peers.push(row)
+    }
+  }
+
+  Map.of_pairs(answers.map((class, peers) => (copy class, Fit(peers, factors[class]))))
 }
 
-fn Row.has_answered(self) -> Bool { @case.outcome == :answered }
-
-fn Row.adjusted_weight(self, fits: Map<Text, Fit>) -> F64 {
-  if @has_answered() and fits.get(@case.class) is some(fit) { @w * fit.factor } else { @w }
+// An answer is filled in as m x + f e, where e is y - m x, and a missing record as m x.
+fn part_of(row: Row, fits: Map<Text, Fit>) -> Part {
+  unadjusted = Part { term: row.y * row.w, filled: row.as_if_measuring(row.y) }
+  fit = fits.get(row.case.class) else return unadjusted
+  match row.case.outcome {
+    :answered => {
+      residual = row.y - fit.mean * row.x
+      Part {
+        term: row.y * (row.w * fit.factor),
+        filled: row.as_if_measuring(row.y + fit.excess * residual),
+        gap_error: fit.gap_error(row.w, residual),
+      }
+    }
+    :missing => Part { ..unadjusted, filled: row.as_if_measuring(fit.mean * row.x) }
+    :out_of_scope => unadjusted
+  }
 }
 
-// The drawing's variance is that of the whole sample, with its gaps filled in.
-fn Row.filled_in(self, fits: Map<Text, Fit>) -> Weighted {
-  y = if fits.get(@case.class) is some(fit) { fit.as_if_measured(self) } else { @y }
+fn Row.as_if_measuring(self, y: F64) -> Weighted {
   Weighted { steps: @case.record.steps, value: y * @w }
 }
 
 // Returns the root of the variance that the answers add by standing in for the missing.
-fn error_of_gaps(rows: [Row], fits: Map<Text, Fit>) -> F64 {
+fn error_of_gaps(parts: [Part]) -> F64 {
   var error = 0.0
-  for row in rows {
-    if row.has_answered() and fits.get(row.case.class) is some(fit) {
-      error = error.hypot(fit.gap_error(row))
-    }
+  for part in parts {
+    if part.gap_error is some(own) { error = error.hypot(own) }
   }
 
   error
@@ -86,20 +104,8 @@ fn Fit.new(answers: [Row], exact: Fraction) -> Fit {
   Fit { factor: exact.to_float(), excess, mean, answers: F64(answers.size) }
 }
 
-// Returns how far an answer is from what its class's mean would give it, which the formulas call e.
-fn Fit.residual(self, row: Row) -> F64 { row.y - @mean * row.x }
-
-// Returns what a record is taken to measure in the drawing's variance. An answer's is m x + f e.
-fn Fit.as_if_measured(self, row: Row) -> F64 {
-  match row.case.outcome {
-    :answered => row.y + @excess * @residual(row)
-    :missing => @mean * row.x
-    :out_of_scope => 0.0
-  }
-}
-
 // Returns the root of the variance that one of r answers adds for standing in for the missing,
 // which is f (f - 1) r / (r - 1) w e². It never squares e, since a tiny one would become 0.
-fn Fit.gap_error(self, row: Row) -> F64 {
-  (@factor * row.w).sqrt() * (@excess * (@answers / (@answers - 1.0))).sqrt() * @residual(row).abs()
+fn Fit.gap_error(self, w: F64, residual: F64) -> F64 {
+  (@factor * w).sqrt() * (@excess * (@answers / (@answers - 1.0))).sqrt() * residual.abs()
 }
