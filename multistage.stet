@@ -5,6 +5,7 @@ pub module
 import ./src/adjustment
 import ./src/case
 import ./src/design { is_sound }
+import ./src/drawing
 import ./src/estimate
 import ./src/fraction
 import ./src/record
@@ -50,7 +51,7 @@ pub fn draw_with(units: [Unit], stages: [Stage], start_below: fn(Int) -> Int) ->
   claim succeeds == is_sound(units, stages)
   claim if succeeds { is_sample_of(result, units, stages) }
 
-  sample.draw(units, stages, start_below)
+  drawing.draw(units, stages, start_below)
 }
 
 // Whether no member is there twice, each step's chance is the one that its unit was selected with,

@@ -1,17 +1,12 @@
-// Draws a sample, one stage below another.
+// The records that a draw chose, and what a user can do with them.
 
 import format
 import json { Json }
 import ./adjustment { Adjustment, AdjustmentError, Response }
 import ./case { Basis }
-import ./design { DesignError, Stage, Unit, has_sound_lists, is_sound }
 import ./estimate { Estimate, EstimateError }
 import ./record { Record, Step, names }
-import ./rules { are_from_picks, has_step, is_real_route, is_real_step, is_whole_draw, through }
 import ./saved { Saved }
-import ./stage { Pick, pick_from_list }
-
-part proofs/sample
 
 // The records are in the hierarchy's order.
 pub type Sample { pub readonly records: List<Record> }
@@ -19,6 +14,13 @@ pub type Sample { pub readonly records: List<Record> }
   claim @records.all_distinct(record => names(record.steps))
 
 pub Sample is Equal
+
+pub fn from_records(take records: List<Record>) -> Sample {
+  proved require records.all_distinct(record => names(record.steps))
+  claim result.records == old records
+
+  Sample { records }
+}
 
 const not_a_hierarchy =
   "must list a sample's records once each, in their order, with a step for each stage"
@@ -68,55 +70,6 @@ pub fn Sample.adjust(
   claim if succeeds { result.is_of(@records, basis) }
 
   adjustment.adjust(@records, response_of, basis)
-}
-
-pub fn draw(units: [Unit], stages: [Stage], start_below: fn(Int) -> Int) -> Sample
-    fails DesignError {
-  claim succeeds == is_sound(units, stages)
-  claim if succeeds {
-    every record in result.records { is_real_route(record.steps, units, stages) }
-  }
-
-  claim if succeeds { is_whole_draw(result.records, 0, units, stages) }
-
-  design.check(units, stages)
-  var records = List<Record>()
-  draw_below([], units, stages, start_below, edit records)
-  Sample { records }
-}
-
-// Adds the records from one list, which the steps in `above` led to.
-fn draw_below(
-  above: [Step],
-  units: [Unit],
-  stages: [Stage],
-  start_below: fn(Int) -> Int,
-  edit records: List<Record>,
-) {
-  proved require stages.size >= 1, has_sound_lists(units, stages)
-
-  spec first = (old records).size
-  claim (old records).is_prefix_of(records)
-  claim is_draw_below(records[first..], above, units, stages)
-
-  picks = pick_from_list(units, stages[0], start_below)
-  for i, pick in picks {
-    invariant is_draw_so_far(records[first..], above, picks[..i], units, stages)
-
-    spec before = records
-    unit = units[pick.position]
-    steps = above
-      + [Step { name: unit.name, stratum: unit.stratum, size: unit.size, chance: pick.chance }]
-    spec step = steps[above.size]
-    if stages.size == 1 {
-      records.push(record.from_steps(steps))
-    } else {
-      draw_below(steps, unit.parts, stages[1..], start_below, edit records)
-    }
-
-    spec added = records[before.size..]
-    proof one_more_pick(before[first..], added, above, step, picks[..i], pick, units, stages)
-  }
 }
 
 // Whether these could be the steps of a draw's records. A standard error relies on each unit's

@@ -1,6 +1,6 @@
 // Why the rules for one list carry over to a whole sample.
 
-part of sample
+part of drawing
 
 // Whether these are the records of a draw from a list that the steps in `above` led to.
 spec fn is_draw_below(records: [Record], above: [Step], units: [Unit], stages: [Stage]) -> Bool {
