@@ -9,7 +9,7 @@ import ./src/drawing
 import ./src/estimate
 import ./src/fraction
 import ./src/record
-import ./src/rules { is_real_route, is_whole_draw }
+import ./src/rules { are_real_steps, is_whole_draw }
 import ./src/sample
 import ./src/seeding
 
@@ -58,6 +58,6 @@ pub fn draw_with(units: [Unit], stages: [Stage], start_below: fn(Int) -> Int) ->
 // and each list that was reached gave a whole selection.
 pub spec fn is_sample_of(drawn: Sample, units: [Unit], stages: [Stage]) -> Bool {
   drawn.records.all_distinct(member => record.names(member.steps))
-    and every member in drawn.records { is_real_route(member.steps, units, stages) }
+    and every member in drawn.records { are_real_steps(member.steps, units, stages) }
     and is_whole_draw(drawn.records, 0, units, stages)
 }

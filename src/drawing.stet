@@ -2,7 +2,7 @@
 
 import ./design { DesignError, Stage, Unit, has_sound_lists, is_sound }
 import ./record { Record, Step, names }
-import ./rules { are_from_picks, has_step, is_real_route, is_real_step, is_whole_draw, through }
+import ./rules { are_from_picks, has_step, are_real_steps, is_real_step, is_whole_draw, through }
 import ./sample { Sample }
 import ./stage { Pick, pick_from_list }
 
@@ -12,7 +12,7 @@ pub fn draw(units: [Unit], stages: [Stage], start_below: fn(Int) -> Int) -> Samp
     fails DesignError {
   claim succeeds == is_sound(units, stages)
   claim if succeeds {
-    every record in result.records { is_real_route(record.steps, units, stages) }
+    every record in result.records { are_real_steps(record.steps, units, stages) }
   }
 
   claim if succeeds { is_whole_draw(result.records, 0, units, stages) }

@@ -7,12 +7,12 @@ import ./stage { Pick, is_real_chance, is_selection }
 
 // Whether these steps lead down the hierarchy, one for each stage, and each gives its unit's real
 // chance under that stage's own sample size and minimum.
-pub spec fn is_real_route(steps: [Step], units: [Unit], stages: [Stage]) -> Bool {
+pub spec fn are_real_steps(steps: [Step], units: [Unit], stages: [Stage]) -> Bool {
   stage = stages.first() else return steps.is_empty()
   step = steps.first() else return false
   any position, unit in units {
     is_real_step(step, units, stage, position)
-      and is_real_route(steps[1..], unit.parts, stages[1..])
+      and are_real_steps(steps[1..], unit.parts, stages[1..])
   }
 }
 

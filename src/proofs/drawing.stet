@@ -6,7 +6,7 @@ part of drawing
 spec fn is_draw_below(records: [Record], above: [Step], units: [Unit], stages: [Stage]) -> Bool {
   opaque
 
-  are_routes_below(records, above, units, stages)
+  have_real_steps_below(records, above, units, stages)
     and is_whole_draw(records, above.size, units, stages)
 }
 
@@ -21,7 +21,7 @@ spec fn is_draw_so_far(
   opaque
 
   stages.size >= 1
-    and are_routes_below(records, above, units, stages)
+    and have_real_steps_below(records, above, units, stages)
     and are_from_picks(records, above.size, picks, units, stages[1..])
     and every record in records {
       any pick in picks {
@@ -30,9 +30,14 @@ spec fn is_draw_so_far(
     }
 }
 
-spec fn are_routes_below(records: [Record], above: [Step], units: [Unit], stages: [Stage]) -> Bool {
+spec fn have_real_steps_below(
+  records: [Record],
+  above: [Step],
+  units: [Unit],
+  stages: [Stage],
+) -> Bool {
   records.all_distinct(record => names(record.steps)) and every record in records {
-    above.is_prefix_of(record.steps) and is_real_route(record.steps[above.size..], units, stages)
+    above.is_prefix_of(record.steps) and are_real_steps(record.steps[above.size..], units, stages)
   }
 }
 
@@ -58,7 +63,7 @@ proof fn one_more_pick(
   prove every record in added { has_step(record, above.size, step.name) }
   prove every record in records { not has_step(record, above.size, step.name) }
   prove every record in added {
-    above.is_prefix_of(record.steps) and is_real_route(record.steps[above.size..], units, stages)
+    above.is_prefix_of(record.steps) and are_real_steps(record.steps[above.size..], units, stages)
   }
 
   prove (records + added).all_distinct(record => names(record.steps))
