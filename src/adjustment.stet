@@ -18,10 +18,6 @@ pub data Class { name: Text, factor: Fraction, answered: Int, missing: Int, out_
 // only turned into a float once.
 data SharedFactor { exact: Frozen<Fraction>, float: F64 }
 
-fn SharedFactor.new(exact: Fraction) -> SharedFactor {
-  SharedFactor { exact: Frozen.of(exact), float: exact.to_float() }
-}
-
 // A record that answered, with the chance, weight and steps that it was drawn with.
 pub type Respondent { pub readonly record: Record, pub readonly class: Text, factor: SharedFactor }
   claim @factor.exact.numerator.value() >= @factor.exact.denominator.value()
@@ -38,7 +34,8 @@ pub fn Respondent.adjusted_weight(self) -> Fraction {
     denominator * @factor.exact.denominator.value(),
   )
 
-  // Adjusting never lowers a weight.
+  // Adjusting never lowers a weight. This follows from the claim above only while no factor is
+  // below 1, so it's stated by itself.
   claim result.numerator.value() * denominator >= numerator * result.denominator.value()
 
   @record.weight().times(@factor.exact.value)
@@ -188,7 +185,10 @@ fn respondents_of(cases: [Case], classes: [Class]) -> List<Respondent> {
 
   claim are_respondents_of(result, cases, classes)
 
-  factors = Map.of(classes, class => (class.name, SharedFactor(class.factor)))
+  factors = Map.of(classes, class => {
+    (class.name, SharedFactor { exact: Frozen.of(class.factor), float: class.factor.to_float() })
+  })
+
   cases.filter(case => case.outcome == :answered).map(case => Respondent {
     record: case.record,
     class: case.class,
