@@ -36,6 +36,7 @@ pub type AdjustmentError = adjustment.AdjustmentError
 // the same seed shuffled or chose the units, in the standard generator or in a different draw. Two
 // draws that are identical, apart from marks and lists below the last stage, need different seeds.
 pub fn draw(units: [Unit], stages: [Stage], seed: Int) -> Sample fails DesignError {
+  // These repeat `draw_with`'s, since a caller's proof only sees the claims of what it calls.
   claim succeeds == is_sound(units, stages)
   claim if succeeds { is_sample_of(result, units, stages) }
 
@@ -55,7 +56,8 @@ pub fn draw_with(units: [Unit], stages: [Stage], start_below: fn(Int) -> Int) ->
 }
 
 // Whether no member is there twice, each step's chance is the one that its unit was selected with,
-// and each list that was reached gave a whole selection.
+// and each list that was reached gave a whole selection. The first part repeats `Sample`'s own
+// claim, so that this says all that a draw promises.
 pub spec fn is_sample_of(drawn: Sample, units: [Unit], stages: [Stage]) -> Bool {
   drawn.records.all_distinct(member => record.names(member.steps))
     and every member in drawn.records { are_real_steps(member.steps, units, stages) }

@@ -1,5 +1,5 @@
 // A function that takes a closure is only proved for the closures that it's given, so this gives
-// `draw_with` and `adjust` ones that may answer anything.
+// `draw_with` and `adjust` ones that may answer anything. That's why it repeats their claims.
 
 import ./multistage {
   Adjustment, AdjustmentError, Basis, DesignError, Response, Sample, Stage, Unit, draw_with,

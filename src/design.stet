@@ -102,7 +102,8 @@ spec fn needed_by_strata(units: [Unit], minimum: Int) -> Int {
     - needed_by(earlier, last.stratum, minimum)
 }
 
-// A stratum needs its minimum, and also a place for each marked unit and one for any others.
+// A stratum needs its minimum, and also a place for each marked unit and one for any others. This
+// doesn't call `Stage.places_needed`, since it's what that code is checked against.
 spec fn needed_by(units: [Unit], stratum: Str, minimum: Int) -> Int {
   size = stratum_size(units, stratum)
   marked = marked_in(units, stratum)

@@ -70,6 +70,8 @@ fn limits_of(units: [Unit], positions: [Size], stage: Stage) -> Limits {
   claim every position in positions { position < units.size and units[position].size >= 1 }
   claim result.size == positions.sum(position => units[position].size)
   claim result.most == positions.size
+
+  // This spells out `Stage.places_needed`, so that a slip there can't change the claim too.
   claim result.least
     == min(positions.size, max(stage.minimum_per_stratum, marked_count(units, positions) + 1))
 

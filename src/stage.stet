@@ -46,8 +46,6 @@ pub spec fn has_marked_units(picks: [Pick], units: [Unit]) -> Bool {
 // Picks from a list that design.check has accepted, and returns the picks in the list's order.
 // `start_below(n)` has to return a number from 0 to `n - 1`, each equally likely.
 pub fn pick_from_list(units: [Unit], stage: Stage, start_below: fn(Int) -> Int) -> List<Pick> {
-  claim result.size == min(stage.sample_size, units.size)
-  claim result.all_distinct(pick => pick.position)
   claim is_selection(result, units, stage)
   claim every pick in result {
     is_real_chance(strata_of(units, stage), pick.position, pick.chance)
@@ -58,6 +56,8 @@ pub fn pick_from_list(units: [Unit], stage: Stage, start_below: fn(Int) -> Int) 
   }
 
   // It asks for one start for each stratum, out of all that the stratum has, and follows it.
+  // `is_selection` only says that some start is followed. That's the form that a whole draw's claim
+  // needs, since it can't name these calls.
   claim ask_for_start.calls.size == strata_of(units, stage).size
   claim before ask_for_start(range, _) {
     strata_of(units, stage).get(ask_for_start.calls.size)?.scale.whole == range
@@ -77,6 +77,7 @@ pub fn pick_from_list(units: [Unit], stage: Stage, start_below: fn(Int) -> Int) 
   }
 
   picks = pick_from_strata(strata, starts)
+  proof chances_are_real(picks, strata)
   proof marked_are_picked(picks, units, strata, starts)
   picks
 }
@@ -84,6 +85,8 @@ pub fn pick_from_list(units: [Unit], stage: Stage, start_below: fn(Int) -> Int) 
 // Claims can count and read the calls of a named function, and not those of a parameter.
 fn ask_for_start(range: Int, start_below: fn(Int) -> Int) -> Int { start_below(range) }
 
+// A caller's proof only sees a function's claims, so this repeats those of `pick_from_stratum` for
+// a whole list.
 fn pick_from_strata(strata: [Stratum], starts: [Int]) -> List<Pick> {
   proved require starts.size == strata.size
   proved require every i, stratum in strata {
@@ -94,7 +97,6 @@ fn pick_from_strata(strata: [Stratum], starts: [Int]) -> List<Pick> {
 
   claim result.size == strata.sum(stratum => stratum.share)
   claim result.all_distinct(pick => pick.position)
-  claim every pick in result { is_real_chance(strata, pick.position, pick.chance) }
   claim every pick in result {
     any stratum in strata { has_chance_of_length(pick, stratum) }
   }
@@ -128,15 +130,9 @@ fn pick_from_stratum(stratum: Stratum, start: Int) -> List<Pick> {
   claim result.all_distinct(pick => pick.position)
   claim follows_start(result, stratum, start)
   claim every pick in result { has_chance_of_length(pick, stratum) }
-  claim every pick in result {
-    any i, position in stratum.positions {
-      position == pick.position and stratum.is_real_chance(i, pick.chance)
-    }
-  }
 
-  systematic.select(stratum.lengths, stratum.scale.whole, start).map(i => {
-    chance = Fraction(stratum.lengths[i], stratum.scale.whole)
-    proof length_is_real_chance(stratum, i, chance)
-    Pick { position: stratum.positions[i], chance }
+  systematic.select(stratum.lengths, stratum.scale.whole, start).map(i => Pick {
+    position: stratum.positions[i],
+    chance: Fraction(stratum.lengths[i], stratum.scale.whole),
   })
 }
