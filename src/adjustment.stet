@@ -147,6 +147,8 @@ fn classes_of(cases: [Case], basis: Basis) -> List<Class> fails AdjustmentError 
     invariant every class in classes { class.describes(members_of(class.name, cases), basis) }
     invariant refused.is_empty()
       or any case in cases { has_too_few_answers(members_of(case.class, cases)) }
+
+    // Until a class is refused, each one that's been visited has enough answers and is listed.
     invariant every case in cases {
       if refused.is_empty() and not _rest.has(case.class) {
         not has_too_few_answers(members_of(case.class, cases))

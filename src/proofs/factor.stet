@@ -65,6 +65,8 @@ proof fn parts_add_up(
   spec q = sum_denominator(left)
   spec r = sum_numerator(right, outcome, basis)
   spec s = sum_denominator(right)
+
+  // The left half's a/b is p/q, so n/d is p/q + c/e.
   replace_term(n.value(), d.value(), a.value(), b.value(), c.value(), e.value(), p, q)
 
   // Doing the same for the right half gives p/q + r/s, which is the sum of the whole list.
