@@ -1,5 +1,6 @@
-// Compares estimates with a slow model that's written from README.md's words, and shares no code
-// with the package. Each function takes the records from one list, which is `depth` stages down.
+// Compares estimates with a slow model that's written from README.md and REFERENCE.md, and shares
+// no code with the package. Each function takes the records from one list, which is `depth` stages
+// down.
 
 import math
 import multistage { Record }

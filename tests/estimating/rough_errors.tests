@@ -1,4 +1,4 @@
-// The cases in which README.md says that a standard error is far off, and by how much.
+// The cases in which README.md warns that a standard error is far off, and REFERENCE.md's figures.
 
 import math
 import multistage { Fraction, Stage, Unit, draw_with }
