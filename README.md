@@ -173,7 +173,7 @@ A sample's JSON has its records and a checksum. Reading it fails if a record was
 - **The checksum guards against accidents, and doesn't stop a forger,** who can work out a new one.
 - **Only JSON has the checksum.** A sample that you save in another format, inside a type of your own, has none.
 - **An adjustment isn't saved,** so save the sample and adjust it again. A factor or a weight in a type of your own reads back exactly, from JSON or bytes. Save the `Fraction` itself, since JSON refuses a bare `numerator` of over 5,000 digits.
-- **A stranger's file can stall or stop its reader,** so limit the size of one that you don't trust. Neither a fraction's length nor the number of stages has a limit. The time to read a fraction or a record grows with the square of its length, to about 8 seconds for a fraction of 2 MB, and estimating from half a million stages runs out of stack.
+- **A stranger's file can stall or stop its reader,** so limit the size of one that you don't trust. Neither a fraction's length nor the number of stages has a limit. The time to read a fraction or a record grows with the square of its length, to about 8 seconds for a fraction of 2 MB, and estimating from more than about 400,000 stages runs out of stack.
 
 ## How far to trust a standard error
 A standard error is approximate. A census without gaps has an error of 0, and there may be none at all if the first stage picked just one unit. **In three cases it can be many times too low or too high,** with no limit either way, and the estimate only warns you of the last. The total stays unbiased in all three. REFERENCE.md has figures for each.

@@ -17,6 +17,9 @@ pub fn StandardError.plus(self, other: StandardError) -> StandardError {
   StandardError { value: @value.hypot(other.value), borrowed: @borrowed + other.borrowed }
 }
 
+// A record's position in the sample, its steps, and its weighted measurement once that's scaled up.
+type Scaled { position: Int, steps: [Step], value: F64 }
+
 // The variance of the total from one list, and each unit in or below that list whose borrowed
 // variance counts in it.
 type Variance { value: F64 = 0.0, borrowed: List<Place> = [] }
@@ -30,41 +33,38 @@ pub fn standard_error(records: [Weighted]) -> StandardError? {
   // The squares of tiny values would be 0, so they're scaled up by a power of 2, which is exact.
   largest = records.max_by(record => record.value.abs()) else panic("a sample has a record")
   power = max(0, -largest.value.frexp().1)
-  scaled = records.map(record => Weighted { ..record, value: record.value.ldexp(power) })
-  variance = try of_list(scaled, Place { record: 0, depth: 0 })
+  scaled = List.filled_by(records.size, i => {
+    Scaled { position: i, steps: records[i].steps, value: records[i].value.ldexp(power) }
+  })
+
+  variance = try of_list(scaled, 0)
   StandardError { value: variance.value.sqrt().ldexp(-power), borrowed: variance.borrowed }
 }
 
-// Returns the variance of the total of the records from one list, whose first pick is at `first`,
-// or none if it can't be told.
-fn of_list(records: [Weighted], first: Place) -> Variance? {
-  depth = first.depth
+// Returns the variance of the total of the records from a list that's `depth` stages down, or none
+// if it can't be told.
+fn of_list(records: [Scaled], depth: Int) -> Variance? {
   if depth == records[0].steps.size { return Variance {} }
-  var next = first
-  units = records.chunks_by(record => record.steps[depth].name[..]).map(run => {
-    place = next
-    next.record += run.size
-    Subtotal {
-      place,
-      step: run[0].steps[depth],
-      total: math.sum_of(run, record => record.value),
-      // allow(may-not-terminate): each call goes a step further down every record.
-      within: of_list(run, Place { ..place, depth: depth + 1 }),
-    }
+  units = records.chunks_by(record => record.steps[depth].name[..]).map(run => Subtotal {
+    place: Place { record: run[0].position, depth },
+    step: run[0].steps[depth],
+    total: math.sum_of(run, record => record.value),
+    // allow(may-not-terminate): each call goes a step further down every record.
+    within: of_list(run, depth + 1),
   })
 
-  if units.size == 1 { of_only_pick(units[0]) } else { of_picks(units) }
+  of_units(units)
 }
 
 // A list's only pick has nothing to be compared with, and nothing to borrow from. So unless it was
 // certain, the list gives no error.
-fn of_only_pick(unit: Subtotal) -> Variance? {
-  if unit.is_certain() { unit.within } else { none }
+fn of_units(take units: List<Subtotal>) -> Variance? {
+  if units.size >= 2 { return of_several(units) }
+  if units[0].is_certain() { units[0].within } else { none }
 }
 
-// Returns the variance from a list that has two or more picks. The order of these additions decides
-// an error's last digits.
-fn of_picks(units: [Subtotal]) -> Variance {
+// The order of these additions decides an error's last digits.
+fn of_several(units: [Subtotal]) -> Variance {
   var variance = Variance {}, lone_strata = Set<Str>()
   for stratum, peers in uncertain_by_stratum(units) {
     if peers.size == 1 { lone_strata.add(stratum) } else { variance.value += of_stratum(peers) }
